@@ -1,0 +1,31 @@
+// The keys that both cores answer to.
+
+pub table Keystroke | letter: Char | meaning: Str {
+  open              | 'o'          | "open a window"
+  split_row         | 's'          | "split side by side"
+  split_column      | 'v'          | "split top to bottom"
+  split_tabs        | 't'          | "start a tab group"
+}
+
+pub data UnknownKey { letter: Char }
+
+// Reads one key for each letter. Spaces are only for the reader.
+pub fn parse(letters: Str) -> List<Keystroke> {
+  var keys = List<Keystroke>()
+  for letter in letters.chars {
+    if letter.is_space() { continue }
+    keys.push(Keystroke.all.first_where(key => key.letter == letter)
+      else fail UnknownKey { letter })
+  }
+
+  keys
+}
+
+pub fn spell(keys: [Keystroke]) -> Text { keys.map(key => "{key.letter}").join(" ") }
+
+expect parse("ov o") == [:open, :split_column, :open]
+expect parse("oé") fails UnknownKey { letter: 'é' }
+
+test "keys read back as they're spelled" (keys: List<Keystroke>) {
+  expect parse(spell(keys)) == keys
+}

@@ -1,0 +1,91 @@
+// The C side of legacy.stet. It only converts between Stet's types and the old core's.
+// files: legacy
+// cc: -Ilegacy legacy/tile.c legacy/arrange.c
+#include <stdlib.h>
+#include "stet.h"
+#include "tile.h"
+
+struct OldCore {
+  struct tile_core core;
+};
+
+static OldCore *legacy_OldCore_empty(void) {
+  OldCore *self = malloc(sizeof *self);
+  if (!self) abort();
+  tile_init(&self->core);
+  return self;
+}
+
+static void legacy_free_OldCore(OldCore *self) {
+  tile_destroy(&self->core);
+  free(self);
+}
+
+static void legacy_OldCore_press(OldCore *self, KeystrokeList keys) {
+  struct tile_core *core = &self->core;
+  for (size_t i = 0; i < keys.size; i++) {
+    switch (keys.data[i]) {
+      case Keystroke_open: tile_open(core); break;
+      case Keystroke_split_row: tile_split(core, TILE_ROW); break;
+      case Keystroke_split_column: tile_split(core, TILE_COLUMN); break;
+      case Keystroke_split_tabs: tile_split(core, TILE_TABS); break;
+    }
+  }
+}
+
+static Layout layout_of(const struct tile_node *group) {
+  switch (group->kind) {
+    case TILE_ROW: return Layout_row;
+    case TILE_COLUMN: return Layout_column;
+    case TILE_TABS: return Layout_tabs;
+    default: abort();
+  }
+}
+
+static int64_t position_of(const struct tile_node *node) {
+  int64_t position = 0;
+  for (; node->prev; node = node->prev) position++;
+  return position;
+}
+
+static Outline outline_of(const struct tile_node *group) {
+  Outline outline = {.layout = layout_of(group)};
+  for (const struct tile_node *child = group->first; child; child = child->next) {
+    if (child->kind == TILE_WINDOW) {
+      stet_push(&outline.members, (Member){.kind = Member_window, .window = child->id});
+    } else {
+      stet_push(&outline.members, (Member){.kind = Member_group, .group = outline_of(child)});
+    }
+  }
+  for (const struct tile_node *child = group->recent; child; child = child->older) {
+    stet_push(&outline.recent, position_of(child));
+  }
+  return outline;
+}
+
+static Outline legacy_OldCore_outline(OldCore *self) { return outline_of(self->core.root); }
+
+static void add_panes(PaneList *panes, const struct tile_node *node, const struct tile_node *focused) {
+  if (node->kind == TILE_WINDOW) {
+    stet_push(panes, (Pane){
+      .window = node->id,
+      .rect = {.x = node->rect.x, .y = node->rect.y, .width = node->rect.w, .height = node->rect.h},
+      .is_visible = node->visible,
+      .has_focus = node == focused,
+    });
+  }
+  for (const struct tile_node *child = node->first; child; child = child->next) {
+    add_panes(panes, child, focused);
+  }
+}
+
+static PaneList panes_of(struct tile_core *core, Extent extent) {
+  PaneList panes = {0};
+  tile_arrange(core->root, (struct tile_rect){.w = extent.width, .h = extent.height}, true);
+  add_panes(&panes, core->root, tile_focused(core));
+  return panes;
+}
+
+static PaneList legacy_OldCore_panes(OldCore *self, Extent extent) {
+  return panes_of(&self->core, extent);
+}

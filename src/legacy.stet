@@ -1,0 +1,15 @@
+// The older layout core, which is in legacy/. legacy.c answers the port.
+import ./keyboard { Keystroke }
+import ./outline { Outline }
+import ./screen { Extent, Pane }
+
+pub foreign type OldCore
+
+pub port Legacy {
+  OldCore.empty() -> OldCore
+  OldCore.press(edit self, keys: [Keystroke])
+  OldCore.outline(self) readonly -> Outline
+
+  // This edits the core because C stores each rectangle in its node.
+  OldCore.panes(edit self, extent: Extent) -> List<Pane>
+}

@@ -1,0 +1,23 @@
+// A core's tree and its memory of focus, in the form that passes between C and Stet.
+
+pub type Window = Int where it >= 1
+pub type Layout = row | column | tabs
+pub type Member = window(Window) | group(Outline)
+
+// `recent` has the position of each member, starting with the one that was used last.
+pub data Outline { layout: Layout, members: List<Member>, recent: List<Size> }
+
+// Writes a tree such as "row(1 *tabs(*2 3))", with a star on the member that each group would
+// return to.
+pub fn Outline.describe(self) -> Text {
+  var parts = List<Text>()
+  for at, member in @members {
+    star = if @recent.first() == at { "*" } else { "" }
+    parts.push(match member {
+      :window(window) => "{star}{window}"
+      :group(inner) => "{star}{inner.describe()}"
+    })
+  }
+
+  "{@layout.name}({parts.join(" ")})"
+}
