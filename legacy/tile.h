@@ -3,6 +3,7 @@
 #define TILE_H
 
 enum tile_kind { TILE_WINDOW, TILE_ROW, TILE_COLUMN, TILE_TABS };
+enum tile_dir { TILE_LEFT, TILE_DOWN, TILE_UP, TILE_RIGHT };
 
 struct tile_rect {
     int x, y, w, h;
@@ -50,5 +51,8 @@ struct tile_node *tile_focused(const struct tile_core *core);
 /* Commands. Only tile_open does anything on an empty screen. */
 void tile_open(struct tile_core *core);
 void tile_split(struct tile_core *core, enum tile_kind kind);
+void tile_focus(struct tile_core *core, enum tile_dir dir);
+void tile_move(struct tile_core *core, enum tile_dir dir);
+void tile_close(struct tile_core *core);
 
 #endif

@@ -5,6 +5,15 @@ pub table Keystroke | letter: Char | meaning: Str {
   split_row         | 's'          | "split side by side"
   split_column      | 'v'          | "split top to bottom"
   split_tabs        | 't'          | "start a tab group"
+  focus_left        | 'h'          | "focus left"
+  focus_down        | 'j'          | "focus down"
+  focus_up          | 'k'          | "focus up"
+  focus_right       | 'l'          | "focus right"
+  move_left         | 'H'          | "move left"
+  move_down         | 'J'          | "move down"
+  move_up           | 'K'          | "move up"
+  move_right        | 'L'          | "move right"
+  close             | 'x'          | "close the window"
 }
 
 pub data UnknownKey { letter: Char }

@@ -29,6 +29,15 @@ static void legacy_OldCore_press(OldCore *self, KeystrokeList keys) {
       case Keystroke_split_row: tile_split(core, TILE_ROW); break;
       case Keystroke_split_column: tile_split(core, TILE_COLUMN); break;
       case Keystroke_split_tabs: tile_split(core, TILE_TABS); break;
+      case Keystroke_focus_left: tile_focus(core, TILE_LEFT); break;
+      case Keystroke_focus_down: tile_focus(core, TILE_DOWN); break;
+      case Keystroke_focus_up: tile_focus(core, TILE_UP); break;
+      case Keystroke_focus_right: tile_focus(core, TILE_RIGHT); break;
+      case Keystroke_move_left: tile_move(core, TILE_LEFT); break;
+      case Keystroke_move_down: tile_move(core, TILE_DOWN); break;
+      case Keystroke_move_up: tile_move(core, TILE_UP); break;
+      case Keystroke_move_right: tile_move(core, TILE_RIGHT); break;
+      case Keystroke_close: tile_close(core); break;
     }
   }
 }

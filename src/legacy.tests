@@ -38,3 +38,36 @@ test rectangles_after {
   "oovo"  => "1:5x7+0+0 2:5x3+5+0 3:5x4+5+3"
   "otoso" => "2:5x7+0+0 3:5x7+5+0"
 }
+
+test "focus goes to the neighbor, and stops at the edge" {
+  expect tree_after("oooh") == "row(1 *2 3)"
+  expect tree_after("oooljk") == "row(1 2 *3)"
+  expect tree_after("otooh") == "tabs(1 *2 3)"
+  expect tree_after("oovook hl") == "row(1 *column(2 *3 4))"
+}
+
+test "a window swaps, enters a group or leaves one" {
+  expect tree_after("oooH") == "row(1 *3 2)"
+  expect tree_after("oooL") == "row(1 2 *3)"
+  expect tree_after("oooK") == "column(*3 row(1 *2))"
+  expect tree_after("oovokh L") == "column(2 *1 3)"
+  expect tree_after("ootohh L") == "tabs(*1 2 3)"
+  expect tree_after("oovoo H") == "row(1 *4 column(2 *3))"
+}
+
+test "closing focuses the nearest window that was used, and cleans up" {
+  expect tree_after("oxx") == "row()"
+  expect tree_after("oovx") == "row(*1)"
+  expect tree_after("oovohl x") == "row(1 *2)"
+  expect tree_after("oovoh x") == "column(2 *3)"
+}
+
+test "kept fault: a window is forgotten when its group is dissolved" {
+  // Window 2 was used after window 1.
+  expect tree_after("ovoso L") == "row(column(*1 2) *3)"
+}
+
+test "kept fault: a group stays recent for a window that has left it" {
+  // Window 1 was used after window 3.
+  expect tree_after("ovosoo kj L") == "row(column(1 *row(2 *3)) *4)"
+}
