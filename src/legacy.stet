@@ -1,7 +1,7 @@
 // The older layout core, which is in legacy/. legacy.c answers the port.
 import ./keyboard { Keystroke }
 import ./outline { Outline }
-import ./screen { Extent, Pane }
+import ./screen { Extent, Pane, Screen }
 
 pub foreign type OldCore
 
@@ -12,4 +12,8 @@ pub port Legacy {
 
   // This edits the core because C stores each rectangle in its node.
   OldCore.panes(edit self, extent: Extent) -> List<Pane>
+}
+
+pub fn OldCore.screen(edit self, extent: Extent) -> Screen {
+  Screen.checked(extent, @panes(extent))
 }

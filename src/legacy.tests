@@ -71,3 +71,11 @@ test "kept fault: a group stays recent for a window that has left it" {
   // Window 1 was used after window 3.
   expect tree_after("ovosoo kj L") == "row(column(1 *row(2 *3)) *4)"
 }
+
+test "the old core covers any screen, and has one focus" (keys: List<Keystroke>, extent: Extent) {
+  var core = core_after("oovo")
+  for key in keys {
+    core.press([key])
+    expect core.screen(extent).extent == extent
+  }
+}

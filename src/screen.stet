@@ -9,3 +9,125 @@ pub data Rect { x: Cells, y: Cells, width: Cells, height: Cells }
 // A window that's behind another tab isn't visible, and has the rectangle that it would be shown
 // in.
 pub data Pane { window: Window, rect: Rect, is_visible: Bool, has_focus: Bool }
+
+fn Extent.rect(self) -> Rect { Rect { x: 0, y: 0, width: @width, height: @height } }
+
+fn Rect.has(self, x: Int, y: Int) -> Bool { @x <= x < @x + @width and @y <= y < @y + @height }
+
+pub fn Pane.covers(self, x: Int, y: Int) -> Bool { @is_visible and @rect.has(x, y) }
+
+// Panes come from C, about which nothing is proved, so a Screen is only made by checking them.
+//
+// They're in order of their top left corners, and those that share a corner are in the order of
+// their tabs. So two Screens are equal if they look the same, whichever trees they came from.
+pub type Screen { pub readonly extent: Extent, pub readonly panes: List<Pane> }
+  claim @panes.is_empty() or tiles(@panes, @extent)
+  claim has_one_focus(@panes)
+
+// One visible window covers each cell of the screen, and none covers a cell outside it.
+spec fn tiles(panes: [Pane], extent: Extent) -> Bool {
+  every x: Int, y: Int { layers(panes, x, y) == layers_wanted(extent, x, y) }
+}
+
+spec fn layers(panes: [Pane], x: Int, y: Int) -> Int {
+  panes.count(
+    pane => pane.is_visible
+      and 0 <= x - pane.rect.x < pane.rect.width
+      and 0 <= y - pane.rect.y < pane.rect.height
+  )
+}
+
+spec fn layers_wanted(extent: Extent, x: Int, y: Int) -> Int {
+  if 0 <= x < extent.width and 0 <= y < extent.height { 1 } else { 0 }
+}
+
+fn has_one_focus(panes: [Pane]) -> Bool {
+  panes.is_empty()
+    or (panes.count(pane => pane.has_focus) == 1
+      and panes.any(pane => pane.has_focus and pane.is_visible))
+}
+
+pub table Flaw   | message: LogLine {
+  gap_or_overlap | "the windows don't cover the screen exactly"
+  wrong_focus    | "focus isn't on exactly one visible window"
+}
+
+// `panes` are in the order of their tree.
+pub fn Screen.checked(extent: Extent, panes: [Pane]) -> Screen {
+  claim if succeeds {
+    result.extent == extent and is_permutation(result.panes, panes)
+  }
+
+  sorted = panes.sorted_by(pane => (pane.rect.y, pane.rect.x))
+  if not sorted.is_empty() and not is_tiled(sorted, extent) { fail Flaw.gap_or_overlap }
+  if not has_one_focus(sorted) { fail Flaw.wrong_focus }
+  Screen { extent, panes: sorted }
+}
+
+// Only looks where two edges cross, so a large screen costs no more than a small one.
+fn is_tiled(panes: [Pane], extent: Extent) -> Bool {
+  claim result == tiles(panes, extent)
+
+  grid = Grid.along_edges(panes, extent)
+  if not grid.xs.all(x => grid.ys.all(y => is_cell_right(panes, extent, x, y))) { return false }
+
+  prove every x: Int, y: Int { layers(panes, x, y) == layers_wanted(extent, x, y) } by {
+    crossings_are_enough(panes, extent, grid, x, y)
+  }
+
+  true
+}
+
+fn is_cell_right(panes: [Pane], extent: Extent, x: Int, y: Int) -> Bool {
+  claim result == (layers(panes, x, y) == layers_wanted(extent, x, y))
+
+  panes.count(pane => pane.covers(x, y)) == if extent.rect().has(x, y) { 1 } else { 0 }
+}
+
+data Grid { xs: List<Int>, ys: List<Int> }
+
+fn Grid.along_edges(panes: [Pane], extent: Extent) -> Grid {
+  claim result.has_edges(extent.rect()) and every pane in panes { result.has_edges(pane.rect) }
+
+  var grid = Grid { xs: [0, extent.width], ys: [0, extent.height] }
+  for at, pane in panes {
+    invariant grid.has_edges(extent.rect())
+      and every done in panes[..at] { grid.has_edges(done.rect) }
+
+    rect = pane.rect
+    grid.xs.push_unique(rect.x)
+    grid.xs.push_unique(rect.x + rect.width)
+    grid.ys.push_unique(rect.y)
+    grid.ys.push_unique(rect.y + rect.height)
+  }
+
+  grid
+}
+
+spec fn Grid.has_edges(self, rect: Rect) -> Bool {
+  @xs.has(rect.x)
+    and @xs.has(rect.x + rect.width)
+    and @ys.has(rect.y)
+    and @ys.has(rect.y + rect.height)
+}
+
+// A cell that isn't on an edge is covered just as the one before it is.
+proof fn crossings_are_enough(panes: [Pane], extent: Extent, grid: Grid, x: Int, y: Int) {
+  require grid.has_edges(extent.rect()) and every pane in panes { grid.has_edges(pane.rect) }
+  require every a in grid.xs {
+    every b in grid.ys { layers(panes, a, b) == layers_wanted(extent, a, b) }
+  }
+
+  claim layers(panes, x, y) == layers_wanted(extent, x, y)
+  decreases max(x + y + 1, 0)
+
+  if x < 0 or y < 0 {
+    prove layers(panes, x, y) == 0
+  } else if not grid.xs.has(x) {
+    crossings_are_enough(panes, extent, grid, x - 1, y)
+    prove layers(panes, x, y) == layers(panes, x - 1, y)
+  } else if not grid.ys.has(y) {
+    crossings_are_enough(panes, extent, grid, x, y - 1)
+    prove layers(panes, x, y) == layers(panes, x, y - 1)
+  }
+}
