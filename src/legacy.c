@@ -98,3 +98,27 @@ static PaneList panes_of(struct tile_core *core, Extent extent) {
 static PaneList legacy_OldCore_panes(OldCore *self, Extent extent) {
   return panes_of(&self->core, extent);
 }
+
+static struct tile_node *tree_of(Outline outline) {
+  static const enum tile_kind kinds[] = {
+    [Layout_row] = TILE_ROW, [Layout_column] = TILE_COLUMN, [Layout_tabs] = TILE_TABS,
+  };
+  struct tile_node *group = tile_node_new(kinds[outline.layout], 0);
+  struct tile_node **children = stet_allocate(outline.members.size * sizeof *children);
+  for (size_t i = 0; i < outline.members.size; i++) {
+    Member member = outline.members.data[i];
+    children[i] = member.kind == Member_window ? tile_node_new(TILE_WINDOW, member.window)
+                                               : tree_of(member.group);
+    tile_attach(group, children[i], NULL);
+  }
+  // Outline's type keeps these positions in range.
+  for (size_t i = outline.recent.size; i > 0; i--) tile_raise(children[outline.recent.data[i - 1]]);
+  return group;
+}
+
+static PaneList legacy_arrange(Outline outline, Extent extent) {
+  struct tile_core core = {.root = tree_of(outline)};
+  PaneList panes = panes_of(&core, extent);
+  tile_destroy(&core);
+  return panes;
+}

@@ -12,6 +12,9 @@ pub port Legacy {
 
   // This edits the core because C stores each rectangle in its node.
   OldCore.panes(edit self, extent: Extent) -> List<Pane>
+
+  // The old rectangle calculation by itself, for a tree that the old core didn't build.
+  arrange(outline: Outline, extent: Extent) readonly -> List<Pane>
 }
 
 pub fn OldCore.screen(edit self, extent: Extent) -> Screen {

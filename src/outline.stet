@@ -6,6 +6,7 @@ pub type Member = window(Window) | group(Outline)
 
 // `recent` has the position of each member, starting with the one that was used last.
 pub data Outline { layout: Layout, members: List<Member>, recent: List<Size> }
+  where every at in recent { at < members.size }
 
 // Writes a tree such as "row(1 *tabs(*2 3))", with a star on the member that each group would
 // return to.

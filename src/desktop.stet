@@ -1,0 +1,56 @@
+// The new core. It decides where windows and focus go, and leaves their rectangles to the old one.
+//
+// The old core keeps a list of recent members in each group, and has to mend those lists whenever
+// the tree changes. This one keeps a single history of windows, which no change of shape can upset.
+import ./legacy { Legacy }
+import ./outline { Layout, Outline, Window }
+import ./screen { Extent, Pane, Screen }
+import ./tree { Group }
+
+// `history` has the open windows in the order that they were last used.
+pub type Desktop { pub readonly root: Group, pub readonly history: List<Window> }
+  // Each open window is in the tree once and in the history once, and no other is in either.
+  claim every window: Window { @root.places(window) == @history.count_of(window) <= 1 }
+
+pub fn Desktop.new() -> Desktop {
+  Desktop { root: Group { layout: :row, members: [] }, history: [] }
+}
+
+pub fn Desktop.focused(self) -> Window? {
+  // An open window has focus whenever any are open.
+  claim match result {
+    some(window) => @root.places(window) == 1
+    none => every window: Window { @root.places(window) == 0 }
+  }
+
+  @history.last()
+}
+
+// The new window takes the lowest number that's free, and goes after the focused one.
+fn Desktop.open(edit self) {
+  claim @history.size == old @history.size + 1 and (old @history).is_prefix_of(@history)
+
+  var window: Window = 1
+  while @history.has(window) { window += 1 }
+
+  match @focused() {
+    some(anchor) => @root.insert_after(anchor, window)
+    none => @root.members.push(:window(window))
+  }
+
+  @history.push(window)
+}
+
+fn Desktop.split(edit self, layout: Layout) {
+  claim @history == old @history
+
+  window = @focused() else return
+  @root.split(window, layout)
+}
+
+pub fn Desktop.outline(self) -> Outline { @root.outline(@history) }
+
+pub fn Desktop.screen(self, extent: Extent) -> Screen {
+  panes = Legacy.arrange(@outline(), extent)
+  Screen.checked(extent, panes.map(pane => Pane { ..pane, has_focus: pane.window == @focused() }))
+}

@@ -1,0 +1,84 @@
+// The new core's tree of splits and tab groups.
+//
+// The tree doesn't know about focus. Where that matters, a function takes a `history`, which lists
+// the open windows in the order that they were last used, ending with the latest.
+import ./outline { Layout, Member, Outline, Window }
+
+pub type Node = window(Window) | group(Group)
+pub data Group { layout: Layout, members: List<Node> }
+
+// How many places in the tree have this window.
+pub spec fn Node.places(self, window: Int) -> Int {
+  claim result >= 0
+
+  match self {
+    :window(own) => if own == window { 1 } else { 0 }
+    :group(group) => group.members.sum(member => member.places(window))
+  }
+}
+
+pub spec fn Group.places(self, window: Int) -> Int { @members.sum(member => member.places(window)) }
+
+pub fn Node.has(self, window: Window) -> Bool {
+  claim result == (@places(window) > 0)
+
+  match self {
+    :window(own) => own == window
+    :group(group) => group.members.any(member => member.has(window))
+  }
+}
+
+// Finds the member that is the window, or that holds it.
+fn Group.position_of(self, window: Window) -> Size {
+  proved require @places(window) > 0
+  claim result < @members.size and @members[result].places(window) > 0
+
+  @members.find_where(member => member.has(window)) else panic("the window is in this group")
+}
+
+pub fn Group.insert_after(edit self, anchor: Window, window: Window) {
+  proved require @places(anchor) > 0
+  claim every id: Int {
+    @places(id) == (old self).places(id) + if id == window { 1 } else { 0 }
+  }
+
+  at = @position_of(anchor)
+  if edit @members[at] is :group(inner) { return inner.insert_after(anchor, window) }
+  @members.insert(at + 1, :window(window))
+}
+
+// Gives the window a group of its own with this layout, unless it has one to reuse.
+pub fn Group.split(edit self, window: Window, layout: Layout) {
+  proved require @places(window) > 0
+  claim every id: Int { @places(id) == (old self).places(id) }
+
+  at = @position_of(window)
+  if edit @members[at] is :group(inner) { return inner.split(window, layout) }
+  if @members.size == 1 {
+    @layout = layout
+  } else {
+    @members[at] = :group(Group { layout, members: [:window(window)] })
+  }
+}
+
+pub fn Group.outline(self, history: [Window]) -> Outline { @dated_outline(history).0 }
+
+// Also returns the latest place in the history of any of the group's windows.
+fn Group.dated_outline(self, history: [Window]) -> (Outline, Size?) {
+  var members = List<Member>(), uses = List<(Int, Size)>()
+  for at, node in @members {
+    (member, last_use) = match node {
+      :window(window) => (Member.window(window), history.find(window))
+      :group(group) => {
+        (inner, last) = group.dated_outline(history)
+        (Member.group(inner), last)
+      }
+    }
+
+    members.push(member)
+    uses.push((last_use else panic("each member has a window that's been used"), at))
+  }
+
+  uses.sort_by(((last_use, _)) => -last_use)
+  (Outline { layout: @layout, members, recent: uses.map(((_, at)) => at) }, uses.first()?.0)
+}
