@@ -2,6 +2,7 @@
 //
 // The old core keeps a list of recent members in each group, and has to mend those lists whenever
 // the tree changes. This one keeps a single history of windows, which no change of shape can upset.
+import ./direction { Direction }
 import ./legacy { Legacy }
 import ./outline { Layout, Outline, Window }
 import ./screen { Extent, Pane, Screen }
@@ -46,6 +47,34 @@ fn Desktop.split(edit self, layout: Layout) {
 
   window = @focused() else return
   @root.split(window, layout)
+}
+
+fn Desktop.focus(edit self, direction: Direction) {
+  claim @root == old @root
+
+  // Focus goes to the window that was last used in the neighbor. With no neighbor, it stays.
+  claim if (old self).focused() is some(from)
+      and @root.neighbor(from, direction) is some(neighbor) {
+    @focused() is some(to)
+      and neighbor.was_last_used(to, old @history)
+      and @history == (old @history).filter(window => window != to) + [to]
+  } else {
+    @history == old @history
+  }
+
+  from = @focused() else return
+  neighbor = @root.neighbor(from, direction) else return
+  @use(neighbor.last_used(@history) else panic("only the root can be empty"))
+}
+
+// Focuses a window, and keeps the order of the others.
+fn Desktop.use(edit self, window: Window) {
+  claim @root == old @root
+  claim @history == (old @history).filter(other => other != window) + [window]
+  proved require @history.has(window)
+
+  @history.retain(other => other != window)
+  @history.push(window)
 }
 
 pub fn Desktop.outline(self) -> Outline { @root.outline(@history) }

@@ -12,3 +12,15 @@ test "splits and tabs get the old core's rectangles" (extent: Extent) {
   expect desktop.outline().describe() == "row(1 2 *column(3 4 *tabs(5 *6)))"
   expect desktop.screen(extent) == core.screen(extent)
 }
+
+test "focus returns to the window that was last used in a group" {
+  var desktop = Desktop()
+  for _ in 0..2 { desktop.open() }
+  desktop.split(:column)
+  for _ in 0..2 { desktop.open() }
+  for direction in [Direction.up, :left, :left] { desktop.focus(direction) }
+  expect desktop.outline().describe() == "row(*1 column(2 *3 4))"
+
+  desktop.focus(:right)
+  expect desktop.focused() == 3
+}

@@ -2,6 +2,7 @@
 //
 // The tree doesn't know about focus. Where that matters, a function takes a `history`, which lists
 // the open windows in the order that they were last used, ending with the latest.
+import ./direction { Direction }
 import ./outline { Layout, Member, Outline, Window }
 
 pub type Node = window(Window) | group(Group)
@@ -28,12 +29,42 @@ pub fn Node.has(self, window: Window) -> Bool {
   }
 }
 
+// Returns none if none of the node's windows is in the history.
+pub fn Node.last_used(self, history: [Window]) -> Window? {
+  claim if result is some(window) { @was_last_used(window, history) }
+
+  history[try history.find_last_where(window => @has(window))]
+}
+
+// The window is in this node, and none that has been used since is.
+pub spec fn Node.was_last_used(self, window: Window, history: [Window]) -> Bool {
+  @places(window) > 0 and any at in 0..history.size {
+    history[at] == window and every later in at + 1..history.size { @places(history[later]) == 0 }
+  }
+}
+
 // Finds the member that is the window, or that holds it.
 fn Group.position_of(self, window: Window) -> Size {
   proved require @places(window) > 0
   claim result < @members.size and @members[result].places(window) > 0
 
   @members.find_where(member => member.has(window)) else panic("the window is in this group")
+}
+
+// The position of the member that's next to the one at `at`, in that direction.
+fn Group.sibling(self, at: Size, direction: Direction) -> Size? {
+  next = if direction.is_forward { at + 1 } else { at - 1 }
+  if direction.runs_along(@layout) and 0 <= next < @members.size { next } else { none }
+}
+
+// The window or group that's next to this window, in the innermost group that has one that way.
+pub fn Group.neighbor(self, window: Window, direction: Direction) -> read Node? {
+  at = try @members.find_where(member => member.has(window))
+  if @members[at] is :group(inner) and inner.neighbor(window, direction) is some(found) {
+    return found
+  }
+
+  @members[try @sibling(at, direction)]
 }
 
 pub fn Group.insert_after(edit self, anchor: Window, window: Window) {
