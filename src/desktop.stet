@@ -67,6 +67,21 @@ fn Desktop.focus(edit self, direction: Direction) {
   @use(neighbor.last_used(@history) else panic("only the root can be empty"))
 }
 
+fn Desktop.close(edit self) {
+  // The focused window closes, and no other.
+  claim every window: Window {
+    @history.has(window) == ((old @history).has(window) and window != (old self).focused())
+  }
+
+  claim (old @history).is_empty() or @root.is_clean()
+
+  window = @history.pop() else return
+  heir = @root.heir(window, @history)
+  @root.remove(window)
+  @root.clean_up()
+  if heir is some(next) { @use(next) }
+}
+
 // Focuses a window, and keeps the order of the others.
 fn Desktop.use(edit self, window: Window) {
   claim @root == old @root

@@ -24,3 +24,14 @@ test "focus returns to the window that was last used in a group" {
   desktop.focus(:right)
   expect desktop.focused() == 3
 }
+
+test "closing the only window of a group removes the group" {
+  var desktop = Desktop()
+  for _ in 0..2 { desktop.open() }
+  desktop.split(:tabs)
+  desktop.close()
+  expect desktop.outline().describe() == "row(*1)"
+
+  for _ in 0..2 { desktop.close() }
+  expect desktop == Desktop()
+}

@@ -92,6 +92,72 @@ pub fn Group.split(edit self, window: Window, layout: Layout) {
   }
 }
 
+// The window that gets focus when this one closes: the last used in the innermost group that has
+// another.
+pub fn Group.heir(self, window: Window, history: [Window]) -> Window? {
+  claim if result is some(heir) { heir != window and history.has(heir) }
+
+  if @members.first_where(member => member.has(window)) is some(:group(inner))
+      and inner.heir(window, history) is some(heir) {
+    return heir
+  }
+
+  history.last_where(other => other != window and @members.any(member => member.has(other)))
+}
+
+// This may leave an empty group, for `clean_up` to find.
+pub fn Group.remove(edit self, window: Window) {
+  proved require @places(window) > 0
+  claim every id: Int {
+    @places(id) == (old self).places(id) - if id == window { 1 } else { 0 }
+  }
+
+  at = @position_of(window)
+  if edit @members[at] is :group(inner) { return inner.remove(window) }
+  _ = @members.remove(at)
+}
+
+// Every group inside this one has at least two members.
+pub spec fn Group.is_clean(self) -> Bool {
+  every member in @members {
+    if member is :group(inner) { inner.members.size >= 2 and inner.is_clean() }
+  }
+}
+
+// Cleans up a whole tree. The root stays, unless all that it holds is another group.
+pub fn Group.clean_up(edit self) {
+  claim @is_clean()
+  claim every id: Int { @places(id) == (old self).places(id) }
+
+  @prune()
+  if @members is [:group(only)] { self = copy only }
+}
+
+// Drops the empty groups inside this one, and replaces each group of one by its member.
+fn Group.prune(edit self) {
+  claim @is_clean()
+  claim every id: Int { @places(id) == (old self).places(id) }
+
+  members = replace(edit @members, [])
+  for at, member in members {
+    invariant @is_clean()
+    invariant every id: Int { @places(id) == members[..at].sum(done => done.places(id)) }
+
+    match member {
+      :window(_) => @members.push(member)
+      :group(group) => {
+        var inner = group
+        inner.prune()
+        if inner.members.size >= 2 {
+          @members.push(:group(inner))
+        } else {
+          @members.append(inner.members)
+        }
+      }
+    }
+  }
+}
+
 pub fn Group.outline(self, history: [Window]) -> Outline { @dated_outline(history).0 }
 
 // Also returns the latest place in the history of any of the group's windows.
