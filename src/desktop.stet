@@ -3,6 +3,7 @@
 // The old core keeps a list of recent members in each group, and has to mend those lists whenever
 // the tree changes. This one keeps a single history of windows, which no change of shape can upset.
 import ./direction { Direction }
+import ./keyboard { Keystroke }
 import ./legacy { Legacy }
 import ./outline { Layout, Outline, Window }
 import ./screen { Extent, Pane, Screen }
@@ -25,6 +26,31 @@ pub fn Desktop.focused(self) -> Window? {
   }
 
   @history.last()
+}
+
+pub fn Desktop.press(edit self, key: Keystroke) {
+  // Only the key for closing loses a window, and only the key for opening adds one.
+  claim every window in old @history {
+    @history.has(window) or (key == :close and window == (old self).focused())
+  }
+
+  claim key == :open or every window in @history { (old @history).has(window) }
+
+  match key {
+    :open => @open()
+    :split_row => @split(:row)
+    :split_column => @split(:column)
+    :split_tabs => @split(:tabs)
+    :focus_left => @focus(:left)
+    :focus_down => @focus(:down)
+    :focus_up => @focus(:up)
+    :focus_right => @focus(:right)
+    :move_left => @move(:left)
+    :move_down => @move(:down)
+    :move_up => @move(:up)
+    :move_right => @move(:right)
+    :close => @close()
+  }
 }
 
 // The new window takes the lowest number that's free, and goes after the focused one.
@@ -65,6 +91,16 @@ fn Desktop.focus(edit self, direction: Direction) {
   from = @focused() else return
   neighbor = @root.neighbor(from, direction) else return
   @use(neighbor.last_used(@history) else panic("only the root can be empty"))
+}
+
+fn Desktop.move(edit self, direction: Direction) {
+  // The same windows are open, and the one that moved still has focus.
+  claim @history == old @history
+  claim @history.is_empty() or @root.is_clean()
+
+  window = @focused() else return
+  @root.move(window, direction, @history)
+  @root.clean_up()
 }
 
 fn Desktop.close(edit self) {

@@ -1,3 +1,4 @@
+import ./keyboard
 import ./legacy { OldCore }
 
 test "splits and tabs get the old core's rectangles" (extent: Extent) {
@@ -34,4 +35,30 @@ test "closing the only window of a group removes the group" {
 
   for _ in 0..2 { desktop.close() }
   expect desktop == Desktop()
+}
+
+fn tree_after(letters: Str) -> Text {
+  var desktop = Desktop()
+  for key in keyboard.parse(letters) { desktop.press(key) }
+  desktop.outline().describe()
+}
+
+test "a window swaps, enters a group or leaves one" {
+  expect tree_after("H") == "row()"
+  expect tree_after("oooH") == "row(1 *3 2)"
+  expect tree_after("oooL") == "row(1 2 *3)"
+  expect tree_after("oooK") == "column(*3 row(1 *2))"
+  expect tree_after("otooL") == "row(tabs(1 *2) *3)"
+  expect tree_after("oovokh L") == "column(2 *1 3)"
+  expect tree_after("ootohh L") == "tabs(*1 2 3)"
+  expect tree_after("oovoo H") == "row(1 *4 column(2 *3))"
+}
+
+test "closing stays in the group, though a window outside it was used later" {
+  expect tree_after("oovohl x") == "row(1 *2)"
+}
+
+test "neither of the old core's faults is here" {
+  expect tree_after("ovoso Lh") == "row(*column(1 *2) 3)"
+  expect tree_after("ovosoo kj Lh") == "row(*column(*1 row(2 *3)) 4)"
 }

@@ -29,6 +29,8 @@ pub fn Node.has(self, window: Window) -> Bool {
   }
 }
 
+fn Group.has(self, window: Window) -> Bool { @members.any(member => member.has(window)) }
+
 // Returns none if none of the node's windows is in the history.
 pub fn Node.last_used(self, history: [Window]) -> Window? {
   claim if result is some(window) { @was_last_used(window, history) }
@@ -102,7 +104,7 @@ pub fn Group.heir(self, window: Window, history: [Window]) -> Window? {
     return heir
   }
 
-  history.last_where(other => other != window and @members.any(member => member.has(other)))
+  history.last_where(other => other != window and @has(other))
 }
 
 // This may leave an empty group, for `clean_up` to find.
@@ -115,6 +117,70 @@ pub fn Group.remove(edit self, window: Window) {
   at = @position_of(window)
   if edit @members[at] is :group(inner) { return inner.remove(window) }
   _ = @members.remove(at)
+}
+
+// Moves a window one step in a whole tree. This may leave an empty group, for `clean_up` to find.
+pub fn Group.move(edit self, window: Window, direction: Direction, history: [Window]) {
+  proved require @places(window) > 0
+  claim every id: Int { @places(id) == (old self).places(id) }
+
+  if @move_within(window, direction, history) is :stayed { return }
+
+  // It has gone past the edge of the screen, so it takes all of that edge.
+  if @layout != direction.split {
+    self = Group { layout: direction.split, members: [:group(self)] }
+  }
+
+  @members.insert(if direction.is_forward { @members.size } else { 0 }, :window(window))
+}
+
+// A window that has `escaped` a group is out of the tree, and the caller has to put it somewhere.
+type Moved = stayed | escaped
+
+fn Group.move_within(edit self, window: Window, direction: Direction, history: [Window]) -> Moved {
+  proved require @places(window) > 0
+  claim every id: Int {
+    @places(id) == (old self).places(id) - if id == window and result is :escaped { 1 } else { 0 }
+  }
+
+  at = @position_of(window)
+  if edit @members[at] is :group(inner) {
+    if inner.move_within(window, direction, history) is :stayed { return :stayed }
+    if not direction.runs_along(@layout) { return :escaped }
+    @members.insert(if direction.is_forward { at + 1 } else { at }, :window(window))
+    return :stayed
+  }
+
+  next = @sibling(at, direction) else {
+    _ = @members.remove(at)
+    return :escaped
+  }
+
+  if edit @members[next] is :group(target) {
+    target.receive(window, direction, history)
+    _ = @members.remove(at)
+  } else {
+    @members.swap(at, next)
+  }
+
+  :stayed
+}
+
+// A window that arrives end on goes at the near end. One that arrives from the side goes after the
+// member that was last used.
+fn Group.receive(edit self, window: Window, direction: Direction, history: [Window]) {
+  claim every id: Int {
+    @places(id) == (old self).places(id) + if id == window { 1 } else { 0 }
+  }
+
+  at = if direction.runs_along(@layout) {
+    if direction.is_forward { 0 } else { @members.size }
+  } else {
+    last_used = history.last_where(other => @has(other)) else panic("only the root can be empty")
+    @position_of(last_used) + 1
+  }
+
+  @members.insert(at, :window(window))
 }
 
 // Every group inside this one has at least two members.
