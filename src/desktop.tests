@@ -1,5 +1,7 @@
 import ./keyboard
 import ./legacy { OldCore }
+import ./outline { Member }
+import ./screen { Rect }
 
 test "splits and tabs get the old core's rectangles" (extent: Extent) {
   var desktop = Desktop(), core = OldCore.empty()
@@ -61,4 +63,124 @@ test "closing stays in the group, though a window outside it was used later" {
 test "neither of the old core's faults is here" {
   expect tree_after("ovoso Lh") == "row(*column(1 *2) 3)"
   expect tree_after("ovosoo kj Lh") == "row(*column(*1 row(2 *3)) 4)"
+}
+
+// Gives the old core this tree with a sound memory, and presses the key in both.
+fn expect_same_step(edit desktop: Desktop, key: Keystroke) {
+  var core = OldCore.from_outline(desktop.outline())
+  core.press([key])
+  desktop.press(key)
+
+  (was, now) = (core.outline(), desktop.outline())
+  expect now.describe().replace("*", "") == was.describe().replace("*", "")
+  expect core.panes(roomy).first_where(pane => pane.has_focus)?.window == desktop.focused()
+
+  // Only moving and closing can upset the old core's memory.
+  if key is not :move_left | :move_down | :move_up | :move_right | :close { expect now == was }
+}
+
+const roomy = Extent { width: 6000, height: 4000 }
+
+// Random keys close windows as often as they open them, so these also start from larger trees.
+table Start | letters: Str {
+  empty     | ""
+  small     | "oovoto"
+  large     | "ooovootoosoovoo hhhhhhhh vootoso kk"
+}
+
+test "each key does what it does in the old core" (start: Start, keys: List<Keystroke>) {
+  var desktop = Desktop()
+  for key in keyboard.parse(start.letters) + keys { expect_same_step(edit desktop, key) }
+}
+
+test "so does each key of every short sequence" {
+  var desktops = Set.of([Desktop()])
+  for _ in 0..7 {
+    for desktop in desktops.keys() {
+      for key in Keystroke.all {
+        var next = copy desktop
+        expect_same_step(edit next, key)
+        desktops.add(next)
+      }
+    }
+  }
+}
+
+fn windows_in(member: Member) -> List<Window> {
+  match member {
+    :window(window) => [window]
+    :group(group) => group.members.flat_map(inner => windows_in(inner))
+  }
+}
+
+// `log` has the window that had focus after each key.
+fn expect_sound_memory(group: Outline, log: [Window]) {
+  last_uses = group.recent.map(at => {
+    windows = windows_in(group.members[at])
+    log.find_last_where(window => windows.has(window)) else panic("a member was never used")
+  })
+
+  expect last_uses.size == group.members.size and last_uses.reversed().is_sorted()
+  for member in group.members {
+    if member is :group(inner) { expect_sound_memory(inner, log) }
+  }
+}
+
+fn Desktop.focused_pane(self) -> Pane? { @screen(roomy).panes.first_where(pane => pane.has_focus) }
+
+test "every group remembers the focus that was on the screen" (
+  start: Start,
+  keys: List<Keystroke>,
+) {
+  var desktop = Desktop(), log = List<Window>()
+  for key in keyboard.parse(start.letters) + keys {
+    desktop.press(key)
+    if desktop.focused_pane() is some(pane) { log.push(pane.window) }
+    expect_sound_memory(desktop.outline(), log)
+  }
+}
+
+test "every open window is laid out on any screen" (
+  start: Start,
+  keys: List<Keystroke>,
+  extent: Extent,
+) {
+  var desktop = Desktop()
+  for key in keyboard.parse(start.letters) + keys {
+    desktop.press(key)
+    expect desktop.screen(extent).panes.map(pane => pane.window).sorted()
+      == desktop.history.sorted()
+  }
+}
+
+// A rectangle's back and front edges, as distances in that direction.
+fn span(rect: Rect, direction: Direction) -> (Int, Int) {
+  match direction {
+    :left => (-rect.x - rect.width, -rect.x)
+    :right => (rect.x, rect.x + rect.width)
+    :up => (-rect.y - rect.height, -rect.y)
+    :down => (rect.y, rect.y + rect.height)
+  }
+}
+
+test "focus goes the way it's sent, or to another tab, and only stops at the screen's edge" (
+  start: Start,
+  keys: List<Keystroke>,
+  direction: Direction,
+) {
+  var desktop = Desktop()
+  for key in keyboard.parse(start.letters) + keys { desktop.press(key) }
+  from = desktop.focused_pane() else return
+  panes = desktop.screen(roomy).panes
+
+  desktop.focus(direction)
+  to = panes.first_where(pane => pane.window == desktop.focused()) else panic("focus was lost")
+  front = span(from.rect, direction).1
+  if to == from {
+    expect front == span(Rect { x: 0, y: 0, width: roomy.width, height: roomy.height }, direction).1
+  } else if to.is_visible {
+    expect span(to.rect, direction).0 >= front
+  } else {
+    expect direction is :left | :right
+  }
 }

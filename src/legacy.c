@@ -116,6 +116,13 @@ static struct tile_node *tree_of(Outline outline) {
   return group;
 }
 
+static OldCore *legacy_OldCore_from_outline(Outline outline) {
+  OldCore *self = malloc(sizeof *self);
+  if (!self) abort();
+  self->core.root = tree_of(outline);
+  return self;
+}
+
 static PaneList legacy_arrange(Outline outline, Extent extent) {
   struct tile_core core = {.root = tree_of(outline)};
   PaneList panes = panes_of(&core, extent);

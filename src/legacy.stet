@@ -7,6 +7,7 @@ pub foreign type OldCore
 
 pub port Legacy {
   OldCore.empty() -> OldCore
+  OldCore.from_outline(outline: Outline) -> OldCore
   OldCore.press(edit self, keys: [Keystroke])
   OldCore.outline(self) readonly -> Outline
 
