@@ -22,3 +22,11 @@ pub fn Outline.describe(self) -> Text {
 
   "{@layout.name}({parts.join(" ")})"
 }
+
+// Lists the windows, taking each group's members from the most recent to the least.
+pub fn Outline.recalled(self) -> List<Window> {
+  @recent.flat_map(at => match @members[at] {
+    :window(window) => [window]
+    :group(inner) => inner.recalled()
+  })
+}

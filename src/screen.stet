@@ -2,7 +2,9 @@
 import ./outline { Window }
 
 // A terminal gives its size in 16 bits.
-pub type Cells = Int where 0 <= it <= 65_535
+pub const max_cells = 65_535
+
+pub type Cells = Int where 0 <= it <= max_cells
 pub data Extent { width: Cells, height: Cells }
 pub data Rect { x: Cells, y: Cells, width: Cells, height: Cells }
 

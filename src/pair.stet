@@ -1,0 +1,33 @@
+// Both cores, at one keyboard.
+import ./desktop { Desktop }
+import ./keyboard { Keystroke }
+import ./legacy { OldCore }
+import ./outline { Outline }
+import ./screen { Extent, Screen }
+
+pub type Pair { older: OldCore, pub readonly newer: Desktop }
+
+// What each core has to say about the same thing.
+pub data Both<T> { older: T, newer: T }
+
+pub fn Both.differ<T: Equal>(self) -> Bool { @older != @newer }
+
+// Presses these keys on an empty screen.
+pub fn Pair.after(keys: [Keystroke]) -> Pair {
+  var pair = Pair { older: OldCore.empty(), newer: Desktop() }
+  pair.press(keys)
+  pair
+}
+
+pub fn Pair.press(edit self, keys: [Keystroke]) {
+  @older.press(keys)
+  for key in keys { @newer.press(key) }
+}
+
+pub fn Pair.outlines(self) -> Both<Outline> {
+  Both { older: @older.outline(), newer: @newer.outline() }
+}
+
+pub fn Pair.screens(edit self, extent: Extent) -> Both<Screen> {
+  Both { older: @older.screen(extent), newer: @newer.screen(extent) }
+}

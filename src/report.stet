@@ -1,0 +1,90 @@
+// Prints what some keys do in the two cores, in pictures and in words.
+import ./keyboard { Keystroke }
+import ./outline { Outline }
+import ./pair { Both, Pair }
+import ./picture
+import ./screen { Extent, Pane, Screen }
+
+// Draws the screen after each key. Returns whether the cores ever differed.
+pub fn play(keys: [Keystroke], extent: Extent) -> Bool {
+  var cores = Pair.after([]), have_differed = false
+  for at, key in keys {
+    cores.press([key])
+    screens = cores.screens(extent)
+    if at > 0 { Console.print("") }
+    Console.print("After {key_name(keys, at)}:")
+    if screens.differ() {
+      have_differed = true
+      print_both(screens)
+    } else {
+      print_screen(screens.newer)
+    }
+
+    print_outlines(cores.outlines())
+  }
+
+  have_differed
+}
+
+fn key_name(keys: [Keystroke], at: Int) -> Text {
+  "key {at + 1}, {keys[at].letter} ({keys[at].meaning})"
+}
+
+fn print_screen(screen: Screen) {
+  for y in 0..screen.extent.height { Console.print("  {picture.line(screen, y)}") }
+}
+
+fn print_both(screens: Both<Screen>) {
+  extent = screens.older.extent
+  Console.print("  {"old".pad_end(extent.width + 4)}new")
+  for y in 0..extent.height {
+    Console.print("  {picture.line(screens.older, y)}    {picture.line(screens.newer, y)}")
+  }
+
+  for sentence in contrasts(screens) { Console.print("  {sentence}") }
+}
+
+fn print_outlines(outlines: Both<Outline>) {
+  if outlines.differ() {
+    Console.print("  old: {with_memory(outlines.older)}")
+    Console.print("  new: {with_memory(outlines.newer)}")
+  } else {
+    Console.print("  {outlines.newer.describe()}")
+  }
+}
+
+// The stars only show each group's latest member, and two memories may differ further back.
+fn with_memory(outline: Outline) -> Text {
+  "{outline.describe()}, remembering {outline.recalled().map(window => "{window}").join(" ")}"
+}
+
+// Says how two screens differ, which the pictures can't show for a window that's hidden or tiny.
+fn contrasts(screens: Both<Screen>) -> List<Text> {
+  var sentences = List<Text>()
+  (old_focus, new_focus) = (focus_of(screens.older), focus_of(screens.newer))
+  if old_focus != new_focus {
+    sentences.push("Focus used to be on {old_focus}, and now it's on {new_focus}.")
+  }
+
+  windows = Set.of((screens.older.panes + screens.newer.panes).map(pane => pane.window))
+  for window in windows.keys().sorted() {
+    was = place_of(screens.older.panes.first_where(pane => pane.window == window))
+    now = place_of(screens.newer.panes.first_where(pane => pane.window == window))
+    if was != now {
+      sentences.push("Window {window} used to be {was}, and now it's {now}.")
+    }
+  }
+
+  if sentences.is_empty() and screens.differ() { sentences.push("The tabs are in another order.") }
+  sentences
+}
+
+fn focus_of(screen: Screen) -> Text {
+  focused = screen.panes.first_where(pane => pane.has_focus) else return "nothing"
+  "window {focused.window}"
+}
+
+fn place_of(pane: Pane?) -> Text {
+  Pane { rect, is_visible, .. } = pane else return "closed"
+  "{if is_visible { "" } else { "a hidden " }}{rect.width}x{rect.height} at {rect.x},{rect.y}"
+}
