@@ -31,3 +31,9 @@ pub fn Pair.outlines(self) -> Both<Outline> {
 pub fn Pair.screens(edit self, extent: Extent) -> Both<Screen> {
   Both { older: @older.screen(extent), newer: @newer.screen(extent) }
 }
+
+// All that a later key can depend on, hidden memory included, in a form that's small to keep.
+pub fn Pair.state(self) -> Text {
+  Both { older, newer } = @outlines()
+  "{older.describe()}{older.recalled()}{newer.describe()}{@newer.history}"
+}

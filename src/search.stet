@@ -1,0 +1,34 @@
+// Finds the shortest key sequences after which the two cores show different screens.
+import ./keyboard { Keystroke }
+import ./pair { Pair }
+import ./screen { Extent }
+
+// Each sequence is `start`, followed by up to `depth` keys from `keys`.
+pub data Search { start: List<Keystroke>, keys: List<Keystroke>, depth: Size, extent: Extent }
+
+pub data Findings {
+  // These all have the same length. Of sequences that end in the same state, only the first is
+  // here.
+  shortest: List<List<Keystroke>>,
+  states: Size,
+}
+
+// Searches breadth first. Each sequence is pressed from an empty screen, as a user would press it.
+pub fn Search.run(self) -> Findings {
+  var seen = Set<List<u8>>(), candidates: List<List<Keystroke>> = [@start], length = 0
+  loop {
+    var agreeing = List<List<Keystroke>>(), shortest = List<List<Keystroke>>()
+    for keys in take candidates {
+      var cores = Pair.after(keys)
+      if not seen.add(cores.state()) { continue }
+      if cores.screens(@extent).differ() { shortest.push(keys) } else { agreeing.push(keys) }
+    }
+
+    if not shortest.is_empty() or agreeing.is_empty() or length == @depth {
+      return Findings { shortest, states: seen.size }
+    }
+
+    candidates = agreeing.flat_map(keys => @keys.map(key => keys + [key]))
+    length += 1
+  }
+}
