@@ -184,3 +184,11 @@ test "focus goes the way it's sent, or to another tab, and only stops at the scr
     expect direction is :left | :right
   }
 }
+
+test "wrong rectangles from C are refused" {
+  var desktop = Desktop()
+  desktop.open()
+  rect = Rect { x: 0, y: 0, width: 9, height: 4 }
+  Legacy.arrange.answer_next([Pane { window: 1, rect, is_visible: true, has_focus: true }])
+  expect desktop.screen(Extent { width: 10, height: 4 }) fails :gap_or_overlap
+}

@@ -4,6 +4,7 @@ import io
 import ./keyboard { Keystroke }
 import ./report
 import ./screen { Extent }
+import ./search { Search }
 
 // Shows where the same keys leave windows or focus in different places in two tiling cores.
 //
@@ -21,7 +22,17 @@ data Options {
 }
 
 type Command =
+  | find(Find)        // find the shortest key sequences that end differently
   | play(keys: Keys)  // draw the screen after each of these keys
+
+data Find {
+  depth: Size = 8,  // try sequences of up to N keys
+  keys: Keys?,      // try only these keys
+  after: Keys?,     // press these keys first
+  show: Size = 3,   // draw up to N of the differences
+}
+
+Find is cli.Cli { keys as "--keys KEYS", after as "--after KEYS" }
 
 type Length = Int where 1 <= it <= screen.max_cells
 
@@ -52,6 +63,18 @@ fn main() -> u8 {
 
 fn run(command: Command, extent: Extent) -> Bool {
   match command {
+    :find(find) => {
+      wanted = Search {
+        start: find.after?.list else [],
+        keys: find.keys?.list else Keystroke.all,
+        depth: find.depth,
+        extent,
+      }
+
+      found = wanted.run()
+      report.findings(wanted, found, find.show)
+      not found.shortest.is_empty()
+    }
     :play(keys) => report.play(keys.list, extent)
   }
 }

@@ -39,3 +39,53 @@ test "a wrong command line exits with 2" with scenarios {
     }
   })
 }
+
+test "find draws the earliest layouts that differ" with scenarios {
+  stdout = """
+    Compared 1,068 states. The shortest difference takes 6 keys.
+
+    Difference 1 of 6: o o s o J k
+    The cores' hidden states part at key 5, J (move down):
+      old: column(row(*1 2) *3), remembering 3 1 2
+      new: column(row(1 *2) *3), remembering 3 2 1
+    Before the last key:
+      ┌───┐┌───┐
+      │ 1 ││ 2 │
+      └───┘└───┘
+      ╔════════╗
+      ║   3    ║
+      ╚════════╝
+    After key 6, k (focus up):
+      old           new
+      ╔═══╗┌───┐    ┌───┐╔═══╗
+      ║ 1 ║│ 2 │    │ 1 │║ 2 ║
+      ╚═══╝└───┘    └───┘╚═══╝
+      ┌────────┐    ┌────────┐
+      │   3    │    │   3    │
+      └────────┘    └────────┘
+      Focus used to be on window 1, and now it's on window 2.
+      old: column(*row(*1 2) 3), remembering 1 2 3
+      new: column(*row(1 *2) 3), remembering 2 1 3
+
+    """
+  with_tool(() => {
+    expect run_command("find --show 1 --width 10 --height 6")
+      == CommandResult { exit_code: 1, stdout }
+  })
+}
+
+test "find says how far it looked" with scenarios {
+  (arguments, exit_code, verdict) = each(
+    ("--depth 5", 0, "Nothing differs within 5 keys."),
+    ("--depth 0", 0, "Nothing differs within 0 keys."),
+    ("--keys ovhl", 0, "Nothing differs within 8 keys."),
+    ("--after ooso --depth 1", 0, "Nothing differs within 1 key after o o s o."),
+    ("--after ooso", 1, "The shortest difference takes 2 keys after o o s o."),
+    ("--after oosoJk", 1, "The shortest difference takes 0 keys after o o s o J k."),
+    ("--show 0", 1, "The shortest difference takes 6 keys."),
+  )
+  with_tool(() => {
+    searched = run_command("find {arguments}")
+    expect searched.exit_code == exit_code and searched.stdout.lines()[0].ends_with(verdict)
+  })
+}

@@ -4,6 +4,7 @@ import ./outline { Outline }
 import ./pair { Both, Pair }
 import ./picture
 import ./screen { Extent, Pane, Screen }
+import ./search { Findings, Search }
 
 // Draws the screen after each key. Returns whether the cores ever differed.
 pub fn play(keys: [Keystroke], extent: Extent) -> Bool {
@@ -13,29 +14,67 @@ pub fn play(keys: [Keystroke], extent: Extent) -> Bool {
     screens = cores.screens(extent)
     if at > 0 { Console.print("") }
     Console.print("After {key_name(keys, at)}:")
-    if screens.differ() {
-      have_differed = true
-      print_both(screens)
-    } else {
-      print_screen(screens.newer)
-    }
-
+    print_screens(screens)
     print_outlines(cores.outlines())
+    if screens.differ() { have_differed = true }
   }
 
   have_differed
+}
+
+// Prints what a search found, and draws the first few differences.
+pub fn findings(search: Search, found: Findings, to_draw: Size) {
+  compared = "Compared {found.states.with_noun("state", "states")}."
+  start = if search.start.is_empty() { "" } else { " after {keyboard.spell(search.start)}" }
+  first = found.shortest.first() else {
+    within = search.depth.with_noun("key", "keys")
+    return Console.print("{compared} Nothing differs within {within}{start}.")
+  }
+
+  length = (first.size - search.start.size).with_noun("key", "keys")
+  Console.print("{compared} The shortest difference takes {length}{start}.")
+  for at, keys in found.shortest.first_items(to_draw) {
+    Console.print("")
+    Console.print("Difference {at + 1} of {found.shortest.size}: {keyboard.spell(keys)}")
+    explain(keys, search.extent)
+  }
+}
+
+// Shows the key at which the cores parted unseen, and the screens before and after the last key.
+fn explain(keys: [Keystroke], extent: Extent) {
+  last = keys.size - 1
+  var cores = Pair.after([]), parting: (Int, Both<Outline>)? = none
+  for at, key in keys[..last] {
+    cores.press([key])
+    outlines = cores.outlines()
+    if not outlines.differ() { parting = none } else if parting is none { parting = (at, outlines) }
+  }
+
+  if parting is some((at, outlines)) {
+    Console.print("The cores' hidden states part at {key_name(keys, at)}:")
+    print_outlines(outlines)
+  }
+
+  Console.print("Before the last key:")
+  print_screens(cores.screens(extent))
+  cores.press([keys[last]])
+  Console.print("After {key_name(keys, last)}:")
+  print_screens(cores.screens(extent))
+  print_outlines(cores.outlines())
 }
 
 fn key_name(keys: [Keystroke], at: Int) -> Text {
   "key {at + 1}, {keys[at].letter} ({keys[at].meaning})"
 }
 
-fn print_screen(screen: Screen) {
-  for y in 0..screen.extent.height { Console.print("  {picture.line(screen, y)}") }
-}
-
-fn print_both(screens: Both<Screen>) {
+// Draws one picture if the screens are the same, and otherwise two, side by side.
+fn print_screens(screens: Both<Screen>) {
   extent = screens.older.extent
+  if not screens.differ() {
+    for y in 0..extent.height { Console.print("  {picture.line(screens.newer, y)}") }
+    return
+  }
+
   Console.print("  {"old".pad_end(extent.width + 4)}new")
   for y in 0..extent.height {
     Console.print("  {picture.line(screens.older, y)}    {picture.line(screens.newer, y)}")
