@@ -106,23 +106,22 @@ test "so does each key of every short sequence" {
   }
 }
 
-fn windows_in(member: Member) -> List<Window> {
+fn windows_in(whole: Outline, member: Member) -> List<Window> {
   match member {
     :window(window) => [window]
-    :group(group) => group.members.flat_map(inner => windows_in(inner))
+    :group(at) => whole.groups[at].members.flat_map(inner => windows_in(whole, inner))
   }
 }
 
 // `log` has the window that had focus after each key.
-fn expect_sound_memory(group: Outline, log: [Window]) {
-  last_uses = group.recent.map(at => {
-    windows = windows_in(group.members[at])
-    log.find_last_where(window => windows.has(window)) else panic("a member was never used")
-  })
+fn expect_sound_memory(whole: Outline, log: [Window]) {
+  for group in whole.groups {
+    last_uses = group.recent.map(at => {
+      windows = windows_in(whole, group.members[at])
+      log.find_last_where(window => windows.has(window)) else panic("a member was never used")
+    })
 
-  expect last_uses.size == group.members.size and last_uses.reversed().is_sorted()
-  for member in group.members {
-    if member is :group(inner) { expect_sound_memory(inner, log) }
+    expect last_uses.size == group.members.size and last_uses.reversed().is_sorted()
   }
 }
 

@@ -57,22 +57,28 @@ static int64_t position_of(const struct tile_node *node) {
   return position;
 }
 
-static Outline outline_of(const struct tile_node *group) {
-  Outline outline = {.layout = layout_of(group)};
+// Adds the groups inside this one and then the group itself, and returns its position.
+static int64_t add_entries(EntryList *groups, const struct tile_node *group) {
+  Entry entry = {.layout = layout_of(group)};
   for (const struct tile_node *child = group->first; child; child = child->next) {
     if (child->kind == TILE_WINDOW) {
-      stet_push(&outline.members, (Member){.kind = Member_window, .window = child->id});
+      stet_push(&entry.members, (Member){.kind = Member_window, .window = child->id});
     } else {
-      stet_push(&outline.members, (Member){.kind = Member_group, .group = outline_of(child)});
+      stet_push(&entry.members, (Member){.kind = Member_group, .group = add_entries(groups, child)});
     }
   }
   for (const struct tile_node *child = group->recent; child; child = child->older) {
-    stet_push(&outline.recent, position_of(child));
+    stet_push(&entry.recent, position_of(child));
   }
-  return outline;
+  stet_push(groups, entry);
+  return groups->size - 1;
 }
 
-static Outline legacy_OldCore_outline(OldCore *self) { return outline_of(self->core.root); }
+static Outline legacy_OldCore_outline(OldCore *self) {
+  Outline outline = {0};
+  add_entries(&outline.groups, self->core.root);
+  return outline;
+}
 
 static void add_panes(PaneList *panes, const struct tile_node *node, const struct tile_node *focused) {
   if (node->kind == TILE_WINDOW) {
@@ -99,22 +105,25 @@ static PaneList legacy_OldCore_panes(OldCore *self, Extent extent) {
   return panes_of(&self->core, extent);
 }
 
-static struct tile_node *tree_of(Outline outline) {
+// The types in outline.stet keep all of these positions in range.
+static struct tile_node *group_at(Outline outline, size_t position) {
   static const enum tile_kind kinds[] = {
     [Layout_row] = TILE_ROW, [Layout_column] = TILE_COLUMN, [Layout_tabs] = TILE_TABS,
   };
-  struct tile_node *group = tile_node_new(kinds[outline.layout], 0);
-  struct tile_node **children = stet_allocate(outline.members.size * sizeof *children);
-  for (size_t i = 0; i < outline.members.size; i++) {
-    Member member = outline.members.data[i];
+  Entry entry = outline.groups.data[position];
+  struct tile_node *group = tile_node_new(kinds[entry.layout], 0);
+  struct tile_node **children = stet_allocate(entry.members.size * sizeof *children);
+  for (size_t i = 0; i < entry.members.size; i++) {
+    Member member = entry.members.data[i];
     children[i] = member.kind == Member_window ? tile_node_new(TILE_WINDOW, member.window)
-                                               : tree_of(member.group);
+                                               : group_at(outline, member.group);
     tile_attach(group, children[i], NULL);
   }
-  // Outline's type keeps these positions in range.
-  for (size_t i = outline.recent.size; i > 0; i--) tile_raise(children[outline.recent.data[i - 1]]);
+  for (size_t i = entry.recent.size; i > 0; i--) tile_raise(children[entry.recent.data[i - 1]]);
   return group;
 }
+
+static struct tile_node *tree_of(Outline outline) { return group_at(outline, outline.groups.size - 1); }
 
 static OldCore *legacy_OldCore_from_outline(Outline outline) {
   OldCore *self = malloc(sizeof *self);

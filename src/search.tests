@@ -63,3 +63,5 @@ test "it does so from any start" (keys: List<Keystroke>) {
   start = keyboard.parse("oovoto") + keys.first_items(12)
   expect_as_brute_force(Search { start, keys: Keystroke.all, depth: 2, extent })
 }
+
+test "splits may nest 200 deep" { expect found("so".repeat(200), "hx", 1) == [] }

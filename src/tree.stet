@@ -3,7 +3,7 @@
 // The tree doesn't know about focus. Where that matters, a function takes a `history`, which lists
 // the open windows in the order that they were last used, ending with the latest.
 import ./direction { Direction }
-import ./outline { Layout, Member, Outline, Window }
+import ./outline { Entry, Layout, Member, Outline, Window }
 
 pub type Node = window(Window) | group(Group)
 pub data Group { layout: Layout, members: List<Node> }
@@ -224,17 +224,21 @@ fn Group.prune(edit self) {
   }
 }
 
-pub fn Group.outline(self, history: [Window]) -> Outline { @dated_outline(history).0 }
+pub fn Group.outline(self, history: [Window]) -> Outline {
+  var groups = List<Entry>()
+  _ = @add_entries(edit groups, history)
+  Outline { groups }
+}
 
-// Also returns the latest place in the history of any of the group's windows.
-fn Group.dated_outline(self, history: [Window]) -> (Outline, Size?) {
-  var members = List<Member>(), uses = List<(Int, Size)>()
+// Returns the latest place in the history of any of the group's windows.
+fn Group.add_entries(self, edit groups: List<Entry>, history: [Window]) -> Size? {
+  var members = List<Member>(), uses = List<(Size, Size)>()
   for at, node in @members {
     (member, last_use) = match node {
       :window(window) => (Member.window(window), history.find(window))
-      :group(group) => {
-        (inner, last) = group.dated_outline(history)
-        (Member.group(inner), last)
+      :group(inner) => {
+        latest = inner.add_entries(edit groups, history)
+        (Member.group(groups.size - 1), latest)
       }
     }
 
@@ -243,5 +247,6 @@ fn Group.dated_outline(self, history: [Window]) -> (Outline, Size?) {
   }
 
   uses.sort_by(((last_use, _)) => -last_use)
-  (Outline { layout: @layout, members, recent: uses.map(((_, at)) => at) }, uses.first()?.0)
+  groups.push(Entry { layout: @layout, members, recent: uses.map(((_, at)) => at) })
+  uses.first()?.0
 }

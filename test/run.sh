@@ -22,3 +22,9 @@ check 1 'Difference 1 of 6: o o s o J k' find
 check 0 'Nothing differs within 10 keys' find --keys osvthjkl --depth 10
 check 2 'must be letters' play oq
 check 0 usage --help
+
+# A deep tree, a long session and the largest screen.
+repeat() { yes "$1" | head -n "$2" | tr -d '\n'; }
+check 1 'takes 2 keys after' find --after "$(repeat sovo 150)" --show 0
+check 0 'After key 20002, x' play "oo$(repeat voKx 5000)"
+check 1 'takes 6 keys' find --show 0 --width 65535 --height 65535
