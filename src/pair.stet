@@ -19,6 +19,11 @@ pub fn Pair.after(keys: [Keystroke]) -> Pair {
   pair
 }
 
+// Makes another pair in the same state.
+pub fn Pair.fork(self) -> Pair {
+  Pair { older: OldCore.from_outline(@older.outline()), newer: @newer }
+}
+
 pub fn Pair.press(edit self, keys: [Keystroke]) {
   @older.press(keys)
   for key in keys { @newer.press(key) }

@@ -13,15 +13,21 @@ pub data Findings {
   states: Size,
 }
 
-// Searches breadth first. Each sequence is pressed from an empty screen, as a user would press it.
+// Searches breadth first. The candidates leave out `start`, which is only pressed once.
 pub fn Search.run(self) -> Findings {
-  var seen = Set<List<u8>>(), candidates: List<List<Keystroke>> = [@start], length = 0
+  origin = Pair.after(@start)
+  var seen = Set<Text>(), candidates: List<List<Keystroke>> = [[]], length = 0
   loop {
     var agreeing = List<List<Keystroke>>(), shortest = List<List<Keystroke>>()
     for keys in take candidates {
-      var cores = Pair.after(keys)
+      var cores = origin.fork()
+      cores.press(keys)
       if not seen.add(cores.state()) { continue }
-      if cores.screens(@extent).differ() { shortest.push(keys) } else { agreeing.push(keys) }
+      if cores.screens(@extent).differ() {
+        shortest.push(@start + keys)
+      } else {
+        agreeing.push(keys)
+      }
     }
 
     if not shortest.is_empty() or agreeing.is_empty() or length == @depth {
