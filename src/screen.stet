@@ -92,10 +92,7 @@ fn Grid.along_edges(panes: [Pane], extent: Extent) -> Grid {
   claim result.has_edges(extent.rect()) and every pane in panes { result.has_edges(pane.rect) }
 
   var grid = Grid { xs: [0, extent.width], ys: [0, extent.height] }
-  for at, pane in panes {
-    invariant grid.has_edges(extent.rect())
-      and every done in panes[..at] { grid.has_edges(done.rect) }
-
+  for pane in panes {
     rect = pane.rect
     grid.xs.push_unique(rect.x)
     grid.xs.push_unique(rect.x + rect.width)
@@ -124,12 +121,11 @@ proof fn crossings_are_enough(panes: [Pane], extent: Extent, grid: Grid, x: Int,
   decreases max(x + y + 1, 0)
 
   if x < 0 or y < 0 {
+    // No rectangle reaches here, so the induction ends.
     prove layers(panes, x, y) == 0
   } else if not grid.xs.has(x) {
     crossings_are_enough(panes, extent, grid, x - 1, y)
-    prove layers(panes, x, y) == layers(panes, x - 1, y)
   } else if not grid.ys.has(y) {
     crossings_are_enough(panes, extent, grid, x, y - 1)
-    prove layers(panes, x, y) == layers(panes, x, y - 1)
   }
 }

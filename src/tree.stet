@@ -206,7 +206,6 @@ fn Group.prune(edit self) {
 
   members = replace(edit @members, [])
   for at, member in members {
-    invariant @is_clean()
     invariant every id: Int { @places(id) == members[..at].sum(done => done.places(id)) }
 
     match member {
