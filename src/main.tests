@@ -1,5 +1,7 @@
 // These tests run the real main, and the real C core, on a simulated machine.
 import server/scenarios { CommandResult, run_command }
+import ./legacy { Legacy }
+import ./screen { Pane, Rect }
 
 fn with_tool(scene: fn()) { scenarios.run(main, autostart: false, scene) }
 
@@ -87,5 +89,14 @@ test "find says how far it looked" with scenarios {
   with_tool(() => {
     searched = run_command("find {arguments}")
     expect searched.exit_code == exit_code and searched.stdout.lines()[0].ends_with(verdict)
+  })
+}
+
+test "a core that leaves a gap stops the command with 3" with scenarios {
+  rect = Rect { x: 0, y: 0, width: 1, height: 1 }
+  Legacy.arrange.answer_next([Pane { window: 1, rect, is_visible: true, has_focus: true }])
+  stderr = "samekeys: a core is broken: the windows don't cover the screen exactly\n"
+  with_tool(() => {
+    expect run_command("play o") == CommandResult { exit_code: 3, stderr }
   })
 }

@@ -24,7 +24,8 @@ pub fn Pane.covers(self, x: Int, y: Int) -> Bool { @is_visible and @rect.has(x, 
 // their tabs. So two Screens are equal if they look the same, whichever trees they came from.
 pub type Screen { pub readonly extent: Extent, pub readonly panes: List<Pane> }
   claim @panes.is_empty() or tiles(@panes, @extent)
-  claim has_one_focus(@panes)
+  claim @panes.is_empty() or @panes.count(pane => pane.has_focus) == 1
+  claim @panes.is_empty() or any pane in @panes { pane.has_focus and pane.is_visible }
 
 // One visible window covers each cell of the screen, and none covers a cell outside it.
 spec fn tiles(panes: [Pane], extent: Extent) -> Bool {
