@@ -11,3 +11,16 @@
 4. No key loses or duplicates a window, and closing takes only the focused one.
 5. My keys do what they always did, unless the old core had misremembered where I'd been.
 6. A difference that I'm shown is real, and no shorter sequence of the same keys makes one.
+
+## Other rules
+- Two screens differ if focus, the order of tabs, or any window's rectangle or visibility does. That includes the rectangle of a window behind a tab. Trees or memories that differ unseen don't count until a key shows it.
+- Differences of one length are listed in the order of `--keys`, which is `osvthjklHJKLx` by default. Sequences that leave both cores in the same state count once.
+- `--after` is compared at its end and not along the way, and its keys don't count toward `--depth`. Spaces between keys are ignored.
+- A group divides its space evenly, and its tab strip takes none. On a small screen a window can get no cells, and isn't drawn. A side is 1 to 65,535 cells, as a terminal's is.
+- The screen starts as an empty row, and only `o` does anything while it's empty. A new window takes the lowest free number.
+- Splitting a window that's alone in its group changes that group's layout.
+- Tabs run from left to right. Focus doesn't wrap around.
+- A moved window swaps with a neighboring window. It enters a neighboring group at the near end, or from the side, after the member that was last used.
+- With no neighbor in its group, a moved window steps out to the nearest enclosing group that runs that way, or else takes that whole edge of the screen.
+- Closing focuses the last used window of the innermost group that has another.
+- A move or a close cleans up the whole tree, so it also cancels a split that nothing has been opened in. The outermost group keeps its layout, even with one window or none.
