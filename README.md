@@ -12,7 +12,7 @@ It needs a C compiler to build, and the folder tmp/samekeys.foreign beside it to
     tmp/samekeys find --after oovoto          # start from a layout of your own
     tmp/samekeys play oosoJk                  # draw the screen after each key
 
-It exits with 0 if the cores agree, 1 if they differ, 2 for a wrong command line, and 3 if a core fails the checks below. `--depth N` searches further. A search that finds nothing takes several times as much time and memory for each key of depth: 1.5 million states take about half a minute and 450 MB.
+It exits with 0 if the cores agree, 1 if they differ, 2 for a wrong command line, and 3 if a core fails the checks below. `--depth N` searches further. A search that finds nothing takes several times as much time and memory for each key of depth: 1.5 million states take about 45 seconds and 450 MB.
 
     $ tmp/samekeys find --show 1 --width 18 --height 6
     Compared 1,068 states. The shortest difference takes 6 keys.
@@ -67,4 +67,4 @@ The old core (legacy/) keeps a hidden list of recent members in each group. It h
 - Those checks pass, every open window gets a rectangle, and nothing panics.
 - From the same tree and memory, each key gives both cores the same tree and focus. That's tried for every sequence of up to 7 keys, and for longer random ones.
 - The search finds the same shortest differences as trying every sequence does.
-- The pictures, the reports and the command line.
+- That each key runs the right command, and the pictures, the reports and the command line.
