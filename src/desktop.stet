@@ -131,6 +131,14 @@ fn Desktop.use(edit self, window: Window) {
 pub fn Desktop.outline(self) -> Outline { @root.outline(@history) }
 
 pub fn Desktop.screen(self, extent: Extent) -> Screen {
-  panes = Legacy.arrange(@outline(), extent)
-  Screen.checked(extent, panes.map(pane => Pane { ..pane, has_focus: pane.window == @focused() }))
+  // Whatever C answers, the screen has this desktop's windows and its focus.
+  claim if succeeds {
+    result.extent == extent
+      and screen.shows_exactly(result.panes, @history)
+      and every pane in result.panes { pane.has_focus == (pane.window == @focused()) }
+  }
+
+  arranged = Legacy.arrange(@outline(), extent)
+  panes = arranged.map(pane => Pane { ..pane, has_focus: pane.window == @focused() })
+  Screen.checked(extent, panes, @history)
 }

@@ -18,6 +18,8 @@ pub port Legacy {
   arrange(outline: Outline, extent: Extent) readonly -> List<Pane>
 }
 
+// The open windows come from this core's own tree, since the two cores close different ones once
+// their focus differs.
 pub fn OldCore.screen(edit self, extent: Extent) -> Screen {
-  Screen.checked(extent, @panes(extent))
+  Screen.checked(extent, @panes(extent), @outline().windows())
 }

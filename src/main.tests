@@ -1,6 +1,6 @@
 // These tests run the real main, and the real C core, on a simulated machine.
 import server/scenarios { CommandResult, run_command }
-import ./legacy { Legacy }
+import ./legacy { Legacy, OldCore }
 import ./screen { Pane, Rect }
 
 fn with_tool(scene: fn()) { scenarios.run(main, autostart: false, scene) }
@@ -98,5 +98,25 @@ test "a core that leaves a gap stops the command with 3" with scenarios {
   stderr = "samekeys: a core is broken: the windows don't cover the screen exactly\n"
   with_tool(() => {
     expect run_command("play o") == CommandResult { exit_code: 3, stderr }
+  })
+}
+
+test "so does either core if it lays out no windows, or drops or repeats a hidden one"
+    with scenarios {
+  rect = Rect { x: 0, y: 0, width: 36, height: 9 }
+  behind = Pane { window: 1, rect, is_visible: false, has_focus: false }
+  front = Pane { window: 2, rect, is_visible: true, has_focus: true }
+  answers: List<List<Pane>> = [[], [front], [behind, behind, front]]
+  panes = answers[each(0..answers.size)]
+  if each(true, false) {
+    Legacy.arrange.answer_next(panes)
+  } else {
+    OldCore.panes.answer_next(panes)
+  }
+
+  stderr =
+    "samekeys: a core is broken: the windows that are laid out aren't exactly the open ones\n"
+  with_tool(() => {
+    expect run_command("find --after oto --depth 0") == CommandResult { exit_code: 3, stderr }
   })
 }

@@ -24,6 +24,14 @@ pub data Outline { groups: List<Entry> }
 
 fn Outline.root(self) -> Member { :group(@groups.size - 1) }
 
+pub fn Outline.windows(self) -> List<Window> {
+  @groups.flat_map(group => group.members.filter_map(member => if member is :window(window) {
+    window
+  } else {
+    none
+  }))
+}
+
 // Writes a tree such as "row(1 *tabs(*2 3))", with a star on the member that each group would
 // return to.
 pub fn Outline.describe(self) -> Text { @describe_member(@root()) }

@@ -24,8 +24,7 @@ pub fn Pane.covers(self, x: Int, y: Int) -> Bool { @is_visible and @rect.has(x, 
 // their tabs. So two Screens are equal if they look the same, whichever trees they came from.
 pub type Screen { pub readonly extent: Extent, pub readonly panes: List<Pane> }
   claim @panes.is_empty() or tiles(@panes, @extent)
-  claim @panes.is_empty() or @panes.count(pane => pane.has_focus) == 1
-  claim @panes.is_empty() or any pane in @panes { pane.has_focus and pane.is_visible }
+  claim @panes.is_empty() or shows_one_focus(@panes)
 
 // One visible window covers each cell of the screen, and none covers a cell outside it.
 spec fn tiles(panes: [Pane], extent: Extent) -> Bool {
@@ -44,24 +43,51 @@ spec fn layers_wanted(extent: Extent, x: Int, y: Int) -> Int {
   if 0 <= x < extent.width and 0 <= y < extent.height { 1 } else { 0 }
 }
 
+spec fn shows_one_focus(panes: [Pane]) -> Bool {
+  panes.count(pane => pane.has_focus) == 1
+    and any pane in panes { pane.has_focus and pane.is_visible }
+}
+
 fn has_one_focus(panes: [Pane]) -> Bool {
   panes.is_empty()
     or (panes.count(pane => pane.has_focus) == 1
       and panes.any(pane => pane.has_focus and pane.is_visible))
 }
 
+// Each open window has one pane, even if it's hidden, and no other window has any.
+pub spec fn shows_exactly(panes: [Pane], open: [Window]) -> Bool {
+  (every window in open { panes.count(pane => pane.window == window) == 1 })
+    and every pane in panes { open.has(pane.window) }
+}
+
+fn has_each_once(panes: [Pane], open: [Window]) -> Bool {
+  claim result == shows_exactly(panes, open)
+
+  open.all(window => panes.count(pane => pane.window == window) == 1)
+    and panes.all(pane => open.has(pane.window))
+}
+
 pub table Flaw   | message: LogLine {
+  wrong_windows  | "the windows that are laid out aren't exactly the open ones"
   gap_or_overlap | "the windows don't cover the screen exactly"
   wrong_focus    | "focus isn't on exactly one visible window"
 }
 
 // `panes` are in the order of their tree.
-pub fn Screen.checked(extent: Extent, panes: [Pane]) -> Screen {
+pub fn Screen.checked(extent: Extent, panes: [Pane], open: [Window]) -> Screen {
   claim if succeeds {
-    result.extent == extent and is_permutation(result.panes, panes)
+    result.extent == extent
+      and is_permutation(result.panes, panes)
+      and shows_exactly(result.panes, open)
   }
 
+  // Panes that keep the rules are never refused.
+  claim succeeds
+    == (shows_exactly(panes, open)
+      and (open.is_empty() or (tiles(panes, extent) and shows_one_focus(panes))))
+
   sorted = panes.sorted_by(pane => (pane.rect.y, pane.rect.x))
+  if not has_each_once(sorted, open) { fail Flaw.wrong_windows }
   if not sorted.is_empty() and not is_tiled(sorted, extent) { fail Flaw.gap_or_overlap }
   if not has_one_focus(sorted) { fail Flaw.wrong_focus }
   Screen { extent, panes: sorted }

@@ -12,26 +12,45 @@ fn strip(window: Window, x: Cells, width: Cells) -> Pane {
 
 fn hidden(pane: Pane) -> Pane { Pane { ..pane, is_visible: false } }
 
+// Takes the panes' own windows to be the open ones.
+fn checked(panes: [Pane]) -> Screen {
+  Screen.checked(extent, panes, panes.map(pane => pane.window))
+}
+
 test "a gap, an overlap and an overhang are refused" {
   (x, width) = each((6, 4), (5, 4), (4, 6), (4, 5), (5, 6))
-  expect Screen.checked(extent, [strip(1, 0, 5), strip(2, x, width)]) fails :gap_or_overlap
+  expect checked([strip(1, 0, 5), strip(2, x, width)]) fails :gap_or_overlap
 }
 
 test "a hidden window doesn't fill a gap" {
-  expect Screen.checked(extent, [strip(1, 0, 5), hidden(strip(2, 5, 5))]) fails :gap_or_overlap
+  expect checked([strip(1, 0, 5), hidden(strip(2, 5, 5))]) fails :gap_or_overlap
 }
 
 test "no focus, two and a hidden one are refused" {
-  expect Screen.checked(extent, [strip(2, 0, 10)]) fails :wrong_focus
-  expect Screen.checked(extent, [strip(1, 0, 5), strip(1, 5, 5)]) fails :wrong_focus
-  expect Screen.checked(extent, [hidden(strip(1, 0, 10)), strip(2, 0, 10)]) fails :wrong_focus
+  expect checked([strip(2, 0, 10)]) fails :wrong_focus
+  expect checked([strip(1, 0, 5), Pane { ..strip(2, 5, 5), has_focus: true }]) fails :wrong_focus
+  expect checked([hidden(strip(1, 0, 10)), strip(2, 0, 10)]) fails :wrong_focus
 }
 
-test "a screen may be empty" { expect Screen.checked(extent, []).panes.is_empty() }
+test "a screen may be empty, but only if no window is open" {
+  expect checked([]).panes.is_empty()
+  expect Screen.checked(extent, [], [1]) fails :wrong_windows
+}
+
+test "a window that's dropped, repeated or made up is refused, even behind a tab" {
+  (front, second, third) = (strip(1, 0, 10), hidden(strip(2, 0, 10)), hidden(strip(3, 0, 10)))
+  expect Screen.checked(extent, [front, second, third], [3, 1, 2]) succeeds
+  expect Screen.checked(extent, [front, second], [1, 2, 3]) fails :wrong_windows
+  expect Screen.checked(extent, [front, second, second], [1, 2]) fails :wrong_windows
+  expect Screen.checked(extent, [front, second, second], [1, 2, 3]) fails :wrong_windows
+  expect Screen.checked(extent, [front, second, third], [1, 2]) fails :wrong_windows
+  expect Screen.checked(extent, [front], []) fails :wrong_windows
+  expect checked([strip(1, 0, 5), strip(1, 5, 5)]) fails :wrong_windows
+}
 
 test "the order of tabs can be seen, and the order of the tree can't" {
   (left, right) = (strip(1, 0, 5), strip(2, 5, 5))
   tab = hidden(strip(3, 5, 5))
-  expect Screen.checked(extent, [left, right, tab]) == Screen.checked(extent, [right, tab, left])
-  expect Screen.checked(extent, [left, right, tab]) != Screen.checked(extent, [left, tab, right])
+  expect checked([left, right, tab]) == checked([right, tab, left])
+  expect checked([left, right, tab]) != checked([left, tab, right])
 }
