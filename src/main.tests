@@ -92,6 +92,65 @@ test "find says how far it looked" with scenarios {
   })
 }
 
+// The rest of each printed line that has this prefix.
+fn lines_starting(prefix: Str, ran: CommandResult) -> List<Text> {
+  ran.stdout.lines().filter_map(line => "{try line.strip_prefix(prefix)}")
+}
+
+test "find draws as many differences as --show says, in the order of the keys" with scenarios {
+  headings: List<Text> = [
+    "1 of 6: o o s o J k",
+    "2 of 6: o o s o J K",
+    "3 of 6: o o s o J x",
+    "4 of 6: o o s o K j",
+    "5 of 6: o t o s o J",
+    "6 of 6: o t o s o K",
+  ]
+  (option, drawn) = each(("--show 0", 0), ("--show 2", 2), ("", 3), ("--show 7", 6))
+  with_tool(() => {
+    searched = run_command("find --keys ostjkJKx {option}")
+    expect lines_starting("Difference ", searched) == headings[..drawn]
+    expect lines_starting("After key 6", searched).size == drawn
+  })
+}
+
+test "--keys sets the order of the differences" with scenarios {
+  with_tool(() => {
+    expect lines_starting("Difference ", run_command("find --after oosoJ --keys xk"))
+      == ["1 of 2: o o s o J x", "2 of 2: o o s o J k"]
+  })
+}
+
+fn partings(letters: Str) -> List<Text> {
+  searched = run_command("find --after '{letters}' --depth 0")
+  expect searched.exit_code == 1
+  lines_starting("The cores' hidden states part at ", searched)
+}
+
+test "find names the key since which the hidden states have stayed apart" with scenarios {
+  with_tool(() => {
+    expect partings("oosoJ vokk") == ["key 5, J (move down):"]
+
+    // Closing every window mends the parting at key 5.
+    expect partings("oosoJ xxx oosoJk") == ["key 13, J (move down):"]
+
+    // These are together until the last key, whose effect can be seen.
+    expect partings("otosoJ") == []
+    expect partings("oosoJ xxx otosoJ") == []
+  })
+}
+
+test "cores that have closed different windows differ, and neither is broken" with scenarios {
+  with_tool(() => {
+    played = run_command("play oosoJkx")
+    expect played.exit_code == 1
+    expect lines_starting("  Window ", played) == [
+      "1 used to be closed, and now it's 36x4 at 0,0.",
+      "2 used to be 36x4 at 0,0, and now it's closed.",
+    ]
+  })
+}
+
 test "a core that leaves a gap stops the command with 3" with scenarios {
   rect = Rect { x: 0, y: 0, width: 1, height: 1 }
   Legacy.arrange.answer_next([Pane { window: 1, rect, is_visible: true, has_focus: true }])
