@@ -9,6 +9,15 @@ pub table Direction | split: Layout | is_forward: Bool {
   right             | :row          | true
 }
 
+// How far this direction goes along the members of a group with that layout.
+pub spec fn Direction.step(self, layout: Layout) -> Int {
+  match (self, layout) {
+    (:left, :row | :tabs) | (:up, :column) => -1
+    (:right, :row | :tabs) | (:down, :column) => 1
+    else => 0
+  }
+}
+
 // Tabs run from left to right, like a row.
 pub fn Direction.runs_along(self, layout: Layout) -> Bool {
   @split == match layout {

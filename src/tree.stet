@@ -34,6 +34,9 @@ fn Group.has(self, window: Window) -> Bool { @members.any(member => member.has(w
 // Returns none if none of the node's windows is in the history.
 pub fn Node.last_used(self, history: [Window]) -> Window? {
   claim if result is some(window) { @was_last_used(window, history) }
+  claim if result is none {
+    every window in history { @places(window) == 0 }
+  }
 
   history[try history.find_last_where(window => @has(window))]
 }
@@ -59,8 +62,26 @@ fn Group.sibling(self, at: Size, direction: Direction) -> Size? {
   if direction.runs_along(@layout) and 0 <= next < @members.size { next } else { none }
 }
 
+// What's next to the window that way, in each group around it that has something there, starting
+// with the innermost.
+pub spec fn Group.beside(self, window: Int, direction: Direction) -> [Node] {
+  at = @members.find_where(member => member.places(window) > 0) else return []
+  next = at + direction.step(@layout)
+  here: [Node] = if next != at and 0 <= next < @members.size { [@members[next]] } else { [] }
+  if @members[at] is :group(inner) { inner.beside(window, direction) + here } else { here }
+}
+
 // The window or group that's next to this window, in the innermost group that has one that way.
 pub fn Group.neighbor(self, window: Window, direction: Direction) -> read Node? {
+  claim result == @beside(window, direction).first()
+
+  // It's a part of this tree, and not the part that the window is in.
+  claim if result is some(found) {
+    every id: Int {
+      found.places(id) <= @places(id) - if id == window { 1 } else { 0 }
+    }
+  }
+
   at = try @members.find_where(member => member.has(window))
   if @members[at] is :group(inner) and inner.neighbor(window, direction) is some(found) {
     return found
@@ -94,10 +115,38 @@ pub fn Group.split(edit self, window: Window, layout: Layout) {
   }
 }
 
+// How many of the groups around the window also hold the other one.
+pub spec fn Group.closeness(self, window: Int, other: Int) -> Int {
+  claim result >= 0 and (result > 0) == (@places(other) > 0)
+
+  if @places(other) == 0 { return 0 }
+  match @members.first_where(member => member.places(window) > 0) {
+    some(:group(inner)) => 1 + inner.closeness(window, other)
+    else => 1
+  }
+}
+
+// Of the other windows, none is closer to this one than `heir`, or as close and used later.
+pub spec fn Group.is_heir(self, heir: Window, window: Window, history: [Window]) -> Bool {
+  heir != window and any at in 0..history.size {
+    history[at] == heir and every used, other in history {
+      other == window
+        or @closeness(window, other) < @closeness(window, heir)
+        or (@closeness(window, other) == @closeness(window, heir) and used <= at)
+    }
+  }
+}
+
 // The window that gets focus when this one closes: the last used in the innermost group that has
 // another.
 pub fn Group.heir(self, window: Window, history: [Window]) -> Window? {
   claim if result is some(heir) { heir != window and history.has(heir) }
+  claim if result is some(heir) { @places(heir) > 0 and @is_heir(heir, window, history) }
+
+  // Focus is only left with nowhere to go if no other window is open.
+  claim if result is none {
+    every other in history { other == window or @places(other) == 0 }
+  }
 
   if @members.first_where(member => member.has(window)) is some(:group(inner))
       and inner.heir(window, history) is some(heir) {
