@@ -2,6 +2,8 @@
 //
 // The old core keeps a list of recent members in each group, and has to mend those lists whenever
 // the tree changes. This one keeps a single history of windows, which no change of shape can upset.
+part rules
+
 import ./direction { Direction }
 import ./keyboard { Keystroke }
 import ./legacy { Legacy }
@@ -36,6 +38,9 @@ pub fn Desktop.press(edit self, key: Keystroke) {
 
   claim key == :open or every window in @history { (old @history).has(window) }
 
+  // Each key does its own job, as rules.stet describes it.
+  claim @follows(old self, key)
+
   match key {
     :open => @open()
     :split_row => @split(:row)
@@ -55,7 +60,7 @@ pub fn Desktop.press(edit self, key: Keystroke) {
 
 // The new window takes the lowest number that's free, and goes after the focused one.
 fn Desktop.open(edit self) {
-  claim @history.size == old @history.size + 1 and (old @history).is_prefix_of(@history)
+  claim @follows_open(old self)
 
   var window: Window = 1
   while @history.has(window) { window += 1 }
@@ -69,24 +74,14 @@ fn Desktop.open(edit self) {
 }
 
 fn Desktop.split(edit self, layout: Layout) {
-  claim @history == old @history
+  claim @follows_split(old self)
 
   window = @focused() else return
   @root.split(window, layout)
 }
 
 fn Desktop.focus(edit self, direction: Direction) {
-  claim @root == old @root
-
-  // Focus goes to the window that was last used in the neighbor. With no neighbor, it stays.
-  claim if (old self).focused() is some(from)
-      and @root.neighbor(from, direction) is some(neighbor) {
-    @focused() is some(to)
-      and neighbor.was_last_used(to, old @history)
-      and @history == (old @history).filter(window => window != to) + [to]
-  } else {
-    @history == old @history
-  }
+  claim @follows_focus(old self, direction)
 
   from = @focused() else return
   neighbor = @root.neighbor(from, direction) else return
@@ -94,9 +89,7 @@ fn Desktop.focus(edit self, direction: Direction) {
 }
 
 fn Desktop.move(edit self, direction: Direction) {
-  // The same windows are open, and the one that moved still has focus.
-  claim @history == old @history
-  claim @history.is_empty() or @root.is_clean()
+  claim @follows_move(old self)
 
   window = @focused() else return
   @root.move(window, direction, @history)
@@ -104,12 +97,7 @@ fn Desktop.move(edit self, direction: Direction) {
 }
 
 fn Desktop.close(edit self) {
-  // The focused window closes, and no other.
-  claim every window: Window {
-    @history.has(window) == ((old @history).has(window) and window != (old self).focused())
-  }
-
-  claim (old @history).is_empty() or @root.is_clean()
+  claim @follows_close(old self)
 
   window = @history.pop() else return
   heir = @root.heir(window, @history)
