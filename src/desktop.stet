@@ -74,7 +74,7 @@ fn Desktop.open(edit self) {
 }
 
 fn Desktop.split(edit self, layout: Layout) {
-  claim @follows_split(old self)
+  claim @follows_split(old self, layout)
 
   window = @focused() else return
   @root.split(window, layout)

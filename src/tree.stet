@@ -4,6 +4,7 @@
 // the open windows in the order that they were last used, ending with the latest.
 import ./direction { Direction }
 import ./outline { Entry, Layout, Member, Outline, Window }
+import ./shape { Shape }
 
 pub type Node = window(Window) | group(Group)
 pub data Group { layout: Layout, members: List<Node> }
@@ -19,6 +20,19 @@ pub spec fn Node.places(self, window: Int) -> Int {
 }
 
 pub spec fn Group.places(self, window: Int) -> Int { @members.sum(member => member.places(window)) }
+
+pub spec fn Node.shape(self) -> Shape {
+  claim every window: Int { result.has(window) == (@places(window) > 0) }
+
+  match self {
+    :window(window) => :window(window)
+    :group(group) => :group(group.layout, group.members.map(member => member.shape()))
+  }
+}
+
+spec fn Group.shapes(self) -> [Shape] { @members.map(member => member.shape()) }
+
+pub spec fn Group.shape(self) -> Shape { :group(@layout, @shapes()) }
 
 pub fn Node.has(self, window: Window) -> Bool {
   claim result == (@places(window) > 0)
@@ -52,6 +66,7 @@ pub spec fn Node.was_last_used(self, window: Window, history: [Window]) -> Bool 
 fn Group.position_of(self, window: Window) -> Size {
   proved require @places(window) > 0
   claim result < @members.size and @members[result].places(window) > 0
+  claim shape.holder(@shapes(), window) == result
 
   @members.find_where(member => member.has(window)) else panic("the window is in this group")
 }
@@ -92,6 +107,7 @@ pub fn Group.neighbor(self, window: Window, direction: Direction) -> read Node? 
 
 pub fn Group.insert_after(edit self, anchor: Window, window: Window) {
   proved require @places(anchor) > 0
+  claim @shape() == (old self).shape().opened(anchor, window)
   claim every id: Int {
     @places(id) == (old self).places(id) + if id == window { 1 } else { 0 }
   }
@@ -104,6 +120,7 @@ pub fn Group.insert_after(edit self, anchor: Window, window: Window) {
 // Gives the window a group of its own with this layout, unless it has one to reuse.
 pub fn Group.split(edit self, window: Window, layout: Layout) {
   proved require @places(window) > 0
+  claim @shape() == (old self).shape().split(window, layout)
   claim every id: Int { @places(id) == (old self).places(id) }
 
   at = @position_of(window)
@@ -159,6 +176,7 @@ pub fn Group.heir(self, window: Window, history: [Window]) -> Window? {
 // This may leave an empty group, for `clean_up` to find.
 pub fn Group.remove(edit self, window: Window) {
   proved require @places(window) > 0
+  claim @shape() == (old self).shape().without(window)
   claim every id: Int {
     @places(id) == (old self).places(id) - if id == window { 1 } else { 0 }
   }
@@ -241,6 +259,7 @@ pub spec fn Group.is_clean(self) -> Bool {
 
 // Cleans up a whole tree. The root stays, unless all that it holds is another group.
 pub fn Group.clean_up(edit self) {
+  claim @shape() == (old self).shape().cleaned()
   claim @is_clean()
   claim every id: Int { @places(id) == (old self).places(id) }
 
@@ -250,12 +269,15 @@ pub fn Group.clean_up(edit self) {
 
 // Drops the empty groups inside this one, and replaces each group of one by its member.
 fn Group.prune(edit self) {
+  claim @layout == old @layout
+    and @shapes() == (old self).shapes().flat_map(member => member.remains())
   claim @is_clean()
   claim every id: Int { @places(id) == (old self).places(id) }
 
   members = replace(edit @members, [])
   for at, member in members {
     invariant every id: Int { @places(id) == members[..at].sum(done => done.places(id)) }
+    invariant @shapes() == (old self).shapes()[..at].flat_map(done => done.remains())
 
     match member {
       :window(_) => @members.push(member)
