@@ -89,7 +89,7 @@ fn Desktop.focus(edit self, direction: Direction) {
 }
 
 fn Desktop.move(edit self, direction: Direction) {
-  claim @follows_move(old self)
+  claim @follows_move(old self, direction)
 
   window = @focused() else return
   @root.move(window, direction, @history)

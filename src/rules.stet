@@ -12,7 +12,10 @@ pub spec fn Desktop.follows(self, was: Desktop, key: Keystroke) -> Bool {
     :focus_down => @follows_focus(was, :down)
     :focus_up => @follows_focus(was, :up)
     :focus_right => @follows_focus(was, :right)
-    :move_left | :move_down | :move_up | :move_right => @follows_move(was)
+    :move_left => @follows_move(was, :left)
+    :move_down => @follows_move(was, :down)
+    :move_up => @follows_move(was, :up)
+    :move_right => @follows_move(was, :right)
     :close => @follows_close(was)
   }
 }
@@ -51,9 +54,11 @@ spec fn Desktop.follows_focus(self, was: Desktop, direction: Direction) -> Bool 
 }
 
 // The same windows are open, and the one that moved still has focus.
-spec fn Desktop.follows_move(self, was: Desktop) -> Bool {
-  if was.history.is_empty() { return self == was }
-  @history == was.history and @root.is_clean()
+spec fn Desktop.follows_move(self, was: Desktop, direction: Direction) -> Bool {
+  window = was.history.last() else return self == was
+  @history == was.history
+    and @root.shape() == was.root.shape().moved(window, direction, was.history).cleaned()
+    and @root.is_clean()
 }
 
 // The focused window closes, and no other. Focus goes to its heir.

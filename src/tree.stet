@@ -189,6 +189,7 @@ pub fn Group.remove(edit self, window: Window) {
 // Moves a window one step in a whole tree. This may leave an empty group, for `clean_up` to find.
 pub fn Group.move(edit self, window: Window, direction: Direction, history: [Window]) {
   proved require @places(window) > 0
+  claim @shape() == (old self).shape().moved(window, direction, history)
   claim every id: Int { @places(id) == (old self).places(id) }
 
   if @move_within(window, direction, history) is :stayed { return }
@@ -206,6 +207,11 @@ type Moved = stayed | escaped
 
 fn Group.move_within(edit self, window: Window, direction: Direction, history: [Window]) -> Moved {
   proved require @places(window) > 0
+  claim match (old self).shape().moved_inside(window, direction, history) {
+    some(moved) => result is :stayed and @shape() == moved
+    none => result is :escaped and @shape() == (old self).shape().without(window)
+  }
+
   claim every id: Int {
     @places(id) == (old self).places(id) - if id == window and result is :escaped { 1 } else { 0 }
   }
@@ -236,6 +242,7 @@ fn Group.move_within(edit self, window: Window, direction: Direction, history: [
 // A window that arrives end on goes at the near end. One that arrives from the side goes after the
 // member that was last used.
 fn Group.receive(edit self, window: Window, direction: Direction, history: [Window]) {
+  claim @shape() == (old self).shape().entered(window, direction, history)
   claim every id: Int {
     @places(id) == (old self).places(id) + if id == window { 1 } else { 0 }
   }
