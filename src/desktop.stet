@@ -16,6 +16,9 @@ pub type Desktop { pub readonly root: Group, pub readonly history: List<Window> 
   // Each open window is in the tree once and in the history once, and no other is in either.
   claim every window: Window { @root.places(window) == @history.count_of(window) <= 1 }
 
+  // An empty group would take up room, and leave a gap on the screen.
+  claim @root.has_no_empty_group()
+
 pub fn Desktop.new() -> Desktop {
   Desktop { root: Group { layout: :row, members: [] }, history: [] }
 }
@@ -37,6 +40,11 @@ pub fn Desktop.press(edit self, key: Keystroke) {
   }
 
   claim key == :open or every window in @history { (old @history).has(window) }
+
+  // No key shuffles the windows that it isn't about.
+  claim if (if key == :open { @focused() } else { (old self).focused() }) is some(window) {
+    @root.shape().others(window) == (old @root).shape().others(window)
+  }
 
   // Each key does its own job, as rules.stet describes it.
   claim @follows(old self, key)

@@ -12,6 +12,18 @@ pub spec fn Shape.has(self, window: Int) -> Bool {
   }
 }
 
+// All the windows but this one, from the first in the tree to the last.
+pub spec fn Shape.others(self, window: Int) -> [Int] {
+  match self {
+    :window(own) => if own == window { [] } else { [own] }
+    :group(_, members) => members.flat_map(member => member.others(window))
+  }
+}
+
+spec fn others_in(members: [Shape], window: Int) -> [Int] {
+  members.flat_map(member => member.others(window))
+}
+
 pub spec fn holder(members: [Shape], window: Int) -> Int? {
   members.find_where(member => member.has(window))
 }
@@ -24,6 +36,8 @@ spec fn inserted(members: [Shape], at: Int, window: Int) -> [Shape] {
 
 // A new window goes just after the anchor, in the same group.
 pub spec fn Shape.opened(self, anchor: Int, window: Int) -> Shape {
+  claim result.others(window) == @others(window)
+
   :group(layout, members) = self else return self
   at = holder(members, anchor) else return self
   if members[at] is :window(_) { return :group(layout, inserted(members, at + 1, window)) }
@@ -32,6 +46,8 @@ pub spec fn Shape.opened(self, anchor: Int, window: Int) -> Shape {
 
 // The window gets a group of its own. If it has one already, that takes the new layout.
 pub spec fn Shape.split(self, window: Int, wanted: Layout) -> Shape {
+  claim result.others(window) == @others(window)
+
   :group(layout, members) = self else return :group(wanted, [self])
   at = holder(members, window) else return self
   if members is [:window(_)] { return :group(wanted, members) }
@@ -39,6 +55,8 @@ pub spec fn Shape.split(self, window: Int, wanted: Layout) -> Shape {
 }
 
 pub spec fn Shape.without(self, window: Int) -> Shape {
+  claim result.others(window) == @others(window)
+
   :group(layout, members) = self else return self
   at = holder(members, window) else return self
   if members[at] is :window(_) { return :group(layout, members.without(at)) }
@@ -47,6 +65,8 @@ pub spec fn Shape.without(self, window: Int) -> Shape {
 
 // A window that no group has a place for takes that whole edge of the screen.
 pub spec fn Shape.moved(self, window: Int, direction: Direction, history: [Window]) -> Shape {
+  claim result.others(window) == @others(window)
+
   if @moved_inside(window, direction, history) is some(moved) { return moved }
 
   across: Layout = if direction is :left | :right { :row } else { :column }
@@ -67,6 +87,8 @@ pub spec fn Shape.moved_inside(
   direction: Direction,
   history: [Window],
 ) -> Shape? {
+  claim if result is some(after) { after.others(window) == @others(window) }
+
   :group(layout, members) = self else return none
   at = try holder(members, window)
   step = direction.step(layout)
@@ -85,15 +107,24 @@ pub spec fn Shape.moved_inside(
   // It swaps with a window, and enters a group.
   next = at + step
   if step == 0 or next < 0 or next >= members.size { return none }
-  Shape.group(layout, match members[next] {
-    :window(_) => members.with_item_at(at, members[next]).with_item_at(next, members[at])
-    :group(_, _) =>
-      members.with_item_at(next, members[next].entered(window, direction, history)).without(at)
-  })
+  if members[next] is :window(_) {
+    return Shape.group(
+      layout,
+      members.with_item_at(at, members[next]).with_item_at(next, members[at]),
+    )
+  }
+
+  entered = members.with_item_at(next, members[next].entered(window, direction, history))
+  prove others_in(entered, window) == others_in(members, window)
+  prove entered[at].others(window) == []
+  prove others_in(entered.without(at), window) == others_in(entered, window)
+  Shape.group(layout, entered.without(at))
 }
 
 // A window enters a group at the near end, or from the side, after the member that was last used.
 pub spec fn Shape.entered(self, window: Int, direction: Direction, history: [Window]) -> Shape {
+  claim result.others(window) == @others(window)
+
   :group(layout, members) = self else return self
   step = direction.step(layout)
   if step > 0 { return :group(layout, inserted(members, 0, window)) }
@@ -106,16 +137,22 @@ pub spec fn Shape.entered(self, window: Int, direction: Direction, history: [Win
   :group(layout, inserted(members, at + 1, window))
 }
 
-// What's left of a member after cleanup: a group of fewer than two gives way to what it holds.
-pub spec fn Shape.remains(self) -> [Shape] {
-  :group(layout, members) = self else return [self]
-  left = members.flat_map(member => member.remains())
-  if left.size < 2 { left } else { [Shape.group(layout, left)] }
+// What's left of these members after cleanup: a group of fewer than two gives way to what it holds.
+pub spec fn remains_of(members: [Shape]) -> [Shape] {
+  claim every window: Int { others_in(result, window) == others_in(members, window) }
+
+  last = members.last() else return []
+  earlier = remains_of(members[..members.size - 1])
+  :group(layout, inner) = last else return earlier + [last]
+  left = remains_of(inner)
+  if left.size < 2 { earlier + left } else { earlier + [Shape.group(layout, left)] }
 }
 
 // The outermost group stays, unless all that's left in it is another group.
 pub spec fn Shape.cleaned(self) -> Shape {
+  claim every window: Int { result.others(window) == @others(window) }
+
   :group(layout, members) = self else return self
-  left = members.flat_map(member => member.remains())
+  left = remains_of(members)
   if left is [:group(_, _)] { left[0] } else { :group(layout, left) }
 }

@@ -107,6 +107,7 @@ pub fn Group.neighbor(self, window: Window, direction: Direction) -> read Node? 
 
 pub fn Group.insert_after(edit self, anchor: Window, window: Window) {
   proved require @places(anchor) > 0
+  claim if (old self).has_no_empty_group() { @has_no_empty_group() }
   claim @shape() == (old self).shape().opened(anchor, window)
   claim every id: Int {
     @places(id) == (old self).places(id) + if id == window { 1 } else { 0 }
@@ -120,6 +121,7 @@ pub fn Group.insert_after(edit self, anchor: Window, window: Window) {
 // Gives the window a group of its own with this layout, unless it has one to reuse.
 pub fn Group.split(edit self, window: Window, layout: Layout) {
   proved require @places(window) > 0
+  claim if (old self).has_no_empty_group() { @has_no_empty_group() }
   claim @shape() == (old self).shape().split(window, layout)
   claim every id: Int { @places(id) == (old self).places(id) }
 
@@ -257,8 +259,16 @@ fn Group.receive(edit self, window: Window, direction: Direction, history: [Wind
   @members.insert(at, :window(window))
 }
 
+pub spec fn Group.has_no_empty_group(self) -> Bool {
+  every member in @members {
+    if member is :group(inner) { inner.members.size >= 1 and inner.has_no_empty_group() }
+  }
+}
+
 // Every group inside this one has at least two members.
 pub spec fn Group.is_clean(self) -> Bool {
+  claim if result { @has_no_empty_group() }
+
   every member in @members {
     if member is :group(inner) { inner.members.size >= 2 and inner.is_clean() }
   }
@@ -276,15 +286,14 @@ pub fn Group.clean_up(edit self) {
 
 // Drops the empty groups inside this one, and replaces each group of one by its member.
 fn Group.prune(edit self) {
-  claim @layout == old @layout
-    and @shapes() == (old self).shapes().flat_map(member => member.remains())
+  claim @layout == old @layout and @shapes() == shape.remains_of((old self).shapes())
   claim @is_clean()
   claim every id: Int { @places(id) == (old self).places(id) }
 
   members = replace(edit @members, [])
   for at, member in members {
     invariant every id: Int { @places(id) == members[..at].sum(done => done.places(id)) }
-    invariant @shapes() == (old self).shapes()[..at].flat_map(done => done.remains())
+    invariant @shapes() == shape.remains_of((old self).shapes()[..at])
 
     match member {
       :window(_) => @members.push(member)
