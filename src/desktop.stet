@@ -49,6 +49,10 @@ pub fn Desktop.press(edit self, key: Keystroke) {
   // Each key does its own job, as rules.stet describes it.
   claim @follows(old self, key)
 
+  // So that those cover every key press, unless it runs out of stack or memory.
+  claim never panics except ["deep recursion"]
+  claim terminates
+
   match key {
     :open => @open()
     :split_row => @split(:row)
@@ -71,7 +75,14 @@ fn Desktop.open(edit self) {
   claim @follows_open(old self)
 
   var window: Window = 1
-  while @history.has(window) { window += 1 }
+  while @history.has(window) {
+    invariant window <= @history.size + 1
+    invariant every lower in 1..window { @history.has(lower) }
+    decreases @history.size + 1 - window
+
+    proof pigeonhole(range_list(1, window + 1), number => number, @history.map(open => Int(open)))
+    window += 1
+  }
 
   match @focused() {
     some(anchor) => @root.insert_after(anchor, window)
@@ -93,6 +104,7 @@ fn Desktop.focus(edit self, direction: Direction) {
 
   from = @focused() else return
   neighbor = @root.neighbor(from, direction) else return
+  proof tree.holds_a_window(neighbor)
   @use(neighbor.last_used(@history) else panic("only the root can be empty"))
 }
 

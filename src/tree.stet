@@ -21,6 +21,12 @@ pub spec fn Node.places(self, window: Int) -> Int {
 
 pub spec fn Group.places(self, window: Int) -> Int { @members.sum(member => member.places(window)) }
 
+pub spec fn Group.is_listed_in(self, history: [Window]) -> Bool {
+  every window: Window {
+    if @places(window) > 0 { history.has(window) }
+  }
+}
+
 pub spec fn Node.shape(self) -> Shape {
   claim every window: Int { result.has(window) == (@places(window) > 0) }
 
@@ -89,6 +95,7 @@ pub spec fn Group.beside(self, window: Int, direction: Direction) -> [Node] {
 // The window or group that's next to this window, in the innermost group that has one that way.
 pub fn Group.neighbor(self, window: Window, direction: Direction) -> read Node? {
   claim result == @beside(window, direction).first()
+  claim if @has_no_empty_group() and result is some(found) { found.is_filled() }
 
   // It's a part of this tree, and not the part that the window is in.
   claim if result is some(found) {
@@ -191,6 +198,8 @@ pub fn Group.remove(edit self, window: Window) {
 // Moves a window one step in a whole tree. This may leave an empty group, for `clean_up` to find.
 pub fn Group.move(edit self, window: Window, direction: Direction, history: [Window]) {
   proved require @places(window) > 0
+  proved require @has_no_empty_group()
+  proved require @is_listed_in(history)
   claim @shape() == (old self).shape().moved(window, direction, history)
   claim every id: Int { @places(id) == (old self).places(id) }
 
@@ -209,6 +218,8 @@ type Moved = stayed | escaped
 
 fn Group.move_within(edit self, window: Window, direction: Direction, history: [Window]) -> Moved {
   proved require @places(window) > 0
+  proved require @has_no_empty_group()
+  proved require @is_listed_in(history)
   claim match (old self).shape().moved_inside(window, direction, history) {
     some(moved) => result is :stayed and @shape() == moved
     none => result is :escaped and @shape() == (old self).shape().without(window)
@@ -244,6 +255,8 @@ fn Group.move_within(edit self, window: Window, direction: Direction, history: [
 // A window that arrives end on goes at the near end. One that arrives from the side goes after the
 // member that was last used.
 fn Group.receive(edit self, window: Window, direction: Direction, history: [Window]) {
+  proved require @members.size >= 1 and @has_no_empty_group()
+  proved require @is_listed_in(history)
   claim @shape() == (old self).shape().entered(window, direction, history)
   claim every id: Int {
     @places(id) == (old self).places(id) + if id == window { 1 } else { 0 }
@@ -252,6 +265,7 @@ fn Group.receive(edit self, window: Window, direction: Direction, history: [Wind
   at = if direction.runs_along(@layout) {
     if direction.is_forward { 0 } else { @members.size }
   } else {
+    proof holds_a_window(@members[0])
     last_used = history.last_where(other => @has(other)) else panic("only the root can be empty")
     @position_of(last_used) + 1
   }
@@ -259,9 +273,23 @@ fn Group.receive(edit self, window: Window, direction: Direction, history: [Wind
   @members.insert(at, :window(window))
 }
 
+pub spec fn Node.is_filled(self) -> Bool {
+  if self is :group(group) { group.members.size >= 1 and group.has_no_empty_group() }
+}
+
 pub spec fn Group.has_no_empty_group(self) -> Bool {
   every member in @members {
     if member is :group(inner) { inner.members.size >= 1 and inner.has_no_empty_group() }
+  }
+}
+
+pub proof fn holds_a_window(node: Node) {
+  require node.is_filled()
+  claim any window: Window { node.places(window) > 0 }
+
+  match node {
+    :window(own) => { prove node.places(own) > 0 }
+    :group(group) => holds_a_window(group.members[0])
   }
 }
 
