@@ -2,6 +2,7 @@
 import ./keyboard { Keystroke }
 import ./pair { Pair }
 import ./screen { Extent }
+import ./trial { Machine, Trial, Verdict, was_compared, was_tried, is_explored, none_is_missed }
 
 // Each sequence is `start`, followed by up to `depth` keys from `keys`.
 pub data Search { start: List<Keystroke>, keys: List<Keystroke>, depth: Size, extent: Extent }
@@ -15,26 +16,129 @@ pub data Findings {
 
 // Searches breadth first. The candidates leave out `start`, which is only pressed once.
 pub fn Search.run(self) -> Findings {
+  // Each difference is real: those keys were pressed, and the screens differed.
+  claim if succeeds {
+    every found in result.shortest {
+      any Search.try_keys returned tried {
+        tried.verdict is :differed and found == @start + tried.keys and @allows(tried.keys)
+      }
+    }
+  }
+
+  // If any sequence makes the cores differ, a difference is found, and none that's longer.
+  claim if succeeds {
+    every cores: Machine, keys: List<Keystroke> {
+      if explains_trials(cores) and @allows(keys) and cores.differs_after(keys) {
+        not result.shortest.is_empty()
+          and every found in result.shortest { found.size <= @start.size + keys.size }
+      }
+    }
+  }
+
+  claim before Pair.after(keys) { keys == @start }
+
   origin = Pair.after(@start)
   var seen = Set<Text>(), candidates: List<List<Keystroke>> = [[]], length = 0
+  spec var log: [Trial] = []
   loop {
-    var agreeing = List<List<Keystroke>>(), shortest = List<List<Keystroke>>()
-    for keys in take candidates {
-      var cores = origin.fork()
-      cores.press(keys)
-      if not seen.add(cores.state()) { continue }
-      if cores.screens(@extent).differ() {
-        shortest.push(@start + keys)
-      } else {
-        agreeing.push(keys)
+    invariant 0 <= length <= @depth
+    invariant every tried in log { Search.try_keys returned (tried) }
+    invariant every state in seen { was_compared(log, state, length) }
+    invariant every keys in candidates { keys.size == length and @allows(keys) }
+    invariant was_tried(log, []) or candidates.has([])
+    invariant every tried in log { tried.keys.size < length and tried.verdict is not :differed }
+    invariant every tried in log {
+      if tried.verdict is :agreed {
+        every key in @keys {
+          was_tried(log, tried.keys + [key])
+            or any keys in candidates { keys == tried.keys + [key] }
+        }
       }
     }
 
+    spec earlier = log
+    spec wanted = candidates
+    var agreeing = List<List<Keystroke>>(), shortest = List<List<Keystroke>>()
+    for at, keys in take candidates {
+      invariant every tried in log { Search.try_keys returned (tried) }
+      invariant every state in seen { was_compared(log, state, length) }
+      invariant earlier.is_prefix_of(log)
+      invariant every done in wanted[..at] { was_tried(log, done) }
+      invariant every tried in log[earlier.size..] {
+        tried.keys.size == length
+          and (if tried.verdict is :agreed { agreeing.has(tried.keys) })
+          and (if tried.verdict is :differed { not shortest.is_empty() })
+      }
+
+      invariant every kept in agreeing { kept.size == length and @allows(kept) }
+      invariant every found in shortest {
+        any tried in log {
+          tried.verdict is :differed
+            and found == @start + tried.keys
+            and @allows(tried.keys)
+            and tried.keys.size == length
+        }
+      }
+
+      latest = @try_keys(origin, keys, seen)
+      spec log = log + [latest]
+      match latest.verdict {
+        :repeated => continue
+        :agreed => agreeing.push(latest.keys)
+        :differed => shortest.push(@start + latest.keys)
+      }
+
+      seen.add(latest.state)
+    }
+
     if not shortest.is_empty() or agreeing.is_empty() or length == @depth {
+      spec reach = if shortest.is_empty() { @depth } else { length }
+      prove is_explored(log, @keys, reach)
+      prove every cores: Machine, keys: List<Keystroke> {
+        if explains_trials(cores) and @allows(keys) and keys.size <= reach {
+          was_compared(log, cores.after(keys), keys.size)
+        }
+      } by {
+        none_is_missed(log, @keys, reach, cores, keys)
+      }
+
       return Findings { shortest, states: seen.size }
     }
 
     candidates = agreeing.flat_map(keys => @keys.map(key => keys + [key]))
     length += 1
   }
+}
+
+spec fn Search.allows(self, keys: [Keystroke]) -> Bool {
+  keys.size <= @depth and every key in keys { @keys.has(key) }
+}
+
+// Each trial so far went as it would with these cores.
+spec fn explains_trials(cores: Machine) -> Bool {
+  every Search.try_keys returned tried { cores.explains(tried) }
+}
+
+fn Search.try_keys(self, origin: Pair, take keys: List<Keystroke>, seen: Set<Text>) -> Trial {
+  claim if succeeds {
+    result.keys == keys and (result.verdict is :repeated) == seen.has(result.state)
+  }
+
+  // The state and the verdict are what the cores gave, once these keys had been pressed.
+  claim Pair.press.calls.size <= 1
+  claim before Pair.state(_) { Pair.press(keys: keys) called }
+  claim before Pair.screens(_, extent) { extent == @extent and Pair.press(keys: keys) called }
+  claim if succeeds {
+    any Pair.state returned state { state == result.state }
+  }
+
+  claim if succeeds and result.verdict is not :repeated {
+    any Pair.screens returned both { (result.verdict is :differed) == (both.older != both.newer) }
+  }
+
+  var cores = origin.fork()
+  cores.press(keys)
+  state = cores.state()
+  if seen.has(state) { return Trial { keys, state, verdict: :repeated } }
+  Trial { keys, state, verdict: if cores.screens(@extent).differ() { :differed } else { :agreed } }
 }

@@ -1,0 +1,76 @@
+// What a search learns from each key sequence, and why the few that it tries speak for the rest.
+import ./keyboard { Keystroke }
+
+// Screens aren't compared again for a state that's `repeated`.
+pub type Verdict = repeated | agreed | differed
+pub data Trial { keys: List<Keystroke>, state: Text, verdict: Verdict }
+
+// Nothing is proved about C, so the search's claims are about any two cores whose state decides
+// whether their screens differ, and which state each key leads to.
+pub spec data Machine {
+  start: Text,
+  next: SpecMap<(Text, Keystroke), Text>,
+  differing: SpecSet<Text>,
+}
+
+pub spec fn Machine.after(self, keys: [Keystroke]) -> Text {
+  last = keys.last() else return @start
+  @next.get((@after(keys[..keys.size - 1]), last)) else @start
+}
+
+pub spec fn Machine.differs_after(self, keys: [Keystroke]) -> Bool { @differing.has(@after(keys)) }
+
+pub spec fn Machine.explains(self, trial: Trial) -> Bool {
+  trial.state == @after(trial.keys)
+    and (trial.verdict is :repeated or (trial.verdict is :differed) == @differing.has(trial.state))
+}
+
+// The screens of this state were compared after `length` keys or fewer.
+pub spec fn was_compared(trials: [Trial], state: Text, length: Int) -> Bool {
+  any trial in trials {
+    trial.state == state and trial.verdict is not :repeated and trial.keys.size <= length
+  }
+}
+
+// These keys were tried, and the screens that they lead to were compared, then or earlier.
+pub spec fn was_tried(trials: [Trial], keys: [Keystroke]) -> Bool {
+  any trial in trials {
+    trial.keys == keys and was_compared(trials, trial.state, keys.size)
+  }
+}
+
+// Each key was tried from each state that was first reached in fewer than `length` keys.
+pub spec fn is_explored(trials: [Trial], alphabet: [Keystroke], length: Int) -> Bool {
+  was_tried(trials, []) and every trial in trials {
+    if trial.verdict is not :repeated and trial.keys.size < length {
+      every key in alphabet { was_tried(trials, trial.keys + [key]) }
+    }
+  }
+}
+
+pub proof fn none_is_missed(
+  trials: [Trial],
+  alphabet: [Keystroke],
+  length: Int,
+  cores: Machine,
+  keys: [Keystroke],
+) {
+  require is_explored(trials, alphabet, length), every trial in trials { cores.explains(trial) }
+  require keys.size <= length, every key in keys { alphabet.has(key) }
+  claim was_compared(trials, cores.after(keys), keys.size)
+
+  if keys.last() is some(last) {
+    earlier = keys[..keys.size - 1]
+    none_is_missed(trials, alphabet, length, cores, earlier)
+    prove every trial in trials {
+      if trial.state == cores.after(earlier)
+          and trial.verdict is not :repeated
+          and trial.keys.size <= earlier.size {
+        was_compared(trials, cores.after(keys), keys.size)
+      }
+    } by {
+      prove was_tried(trials, trial.keys + [last])
+      prove cores.after(trial.keys + [last]) == cores.after(keys)
+    }
+  }
+}
