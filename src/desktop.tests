@@ -1,6 +1,7 @@
 import ./keyboard
 import ./legacy { OldCore }
 import ./outline { Member }
+import ./plain
 import ./screen { Rect }
 
 test "splits and tabs get the old core's rectangles" (extent: Extent) {
@@ -94,6 +95,7 @@ test "each key does what it does in the old core" (start: Start, keys: List<Keys
 }
 
 test "so does each key of every short sequence" {
+  set_time_limit(120s)
   var desktops = Set.of([Desktop()])
   for _ in 0..7 {
     for desktop in desktops.keys() {
@@ -149,6 +151,33 @@ test "every open window is laid out on any screen" (
     desktop.press(key)
     expect desktop.screen(extent).panes.map(pane => pane.window).sorted()
       == desktop.history.sorted()
+  }
+}
+
+// Both cores get their rectangles from the same C, so comparing them can't show a fault in it.
+test "groups divide their space evenly, and show their last used tab" (
+  start: Start,
+  keys: List<Keystroke>,
+  extent: Extent,
+) {
+  var desktop = Desktop()
+  for key in keyboard.parse(start.letters) + keys {
+    desktop.press(key)
+    expect not plain.differ(desktop.screen(extent).panes, plain.panes(desktop, extent))
+  }
+}
+
+test "two screens are equal just when nothing that counts has changed" (
+  start: Start,
+  keys: List<Keystroke>,
+  extent: Extent,
+) {
+  var desktop = Desktop()
+  for key in keyboard.parse(start.letters) + keys {
+    (screen_was, panes_were) = (desktop.screen(extent), plain.panes(desktop, extent))
+    desktop.press(key)
+    expect (desktop.screen(extent) != screen_was)
+      == plain.differ(panes_were, plain.panes(desktop, extent))
   }
 }
 

@@ -1,4 +1,8 @@
+import ./desktop { Desktop }
 import ./keyboard
+import ./legacy { OldCore }
+import ./outline { Outline }
+import ./plain
 
 const extent = Extent { width: 36, height: 9 }
 
@@ -22,19 +26,24 @@ test "a search ends when it runs out of states" {
   expect search_of("ooo", "hl", 1_000_000_000).run() == Findings { shortest: [], states: 4 }
 }
 
-// Tries every sequence, with no memory of the states that it has been in.
+// Presses every sequence from an empty screen, without Pair or Screen. Of the differences that end
+// in the same state, it keeps the first.
 fn by_brute_force(search: Search) -> List<List<Keystroke>> {
   for length in 0..=search.depth {
-    var differing = List<List<Keystroke>>()
+    var differing = List<List<Keystroke>>(), ends = Set<(Outline, Desktop)>()
     for number in 0..search.keys.size.pow(length) {
       var keys = copy search.start
       for place in reverse 0..length {
         keys.push(search.keys[number / search.keys.size.pow(place) % search.keys.size])
       }
 
-      var cores = Pair.after(keys)
-      screens = cores.screens(search.extent)
-      if screens.older != screens.newer { differing.push(keys) }
+      var older = OldCore.empty(), newer = Desktop()
+      older.press(keys)
+      for key in keys { newer.press(key) }
+      if plain.differ(older.panes(search.extent), plain.panes(newer, search.extent))
+          and ends.add((older.outline(), newer)) {
+        differing.push(keys)
+      }
     }
 
     if not differing.is_empty() { return differing }
@@ -43,18 +52,10 @@ fn by_brute_force(search: Search) -> List<List<Keystroke>> {
   []
 }
 
-fn expect_as_brute_force(search: Search) {
-  (shortest, expected) = (search.run().shortest, by_brute_force(search))
-  expect shortest.first() == expected.first()
-  expect shortest.all(keys => expected.has(keys))
-  expect shortest.size
-    == Set.of(expected.map(keys => {
-      cores = Pair.after(keys)
-      (cores.outlines(), cores.newer)
-    })).size
-}
+fn expect_as_brute_force(search: Search) { expect search.run().shortest == by_brute_force(search) }
 
 test "it finds what trying every sequence finds" {
+  set_time_limit(120s)
   (start, keys, depth) = each(("", "ovLh", 7), ("oov", "otxhK", 5), ("ovosoo", "hjkL", 4))
   expect_as_brute_force(search_of(start, keys, depth))
 }
@@ -62,6 +63,12 @@ test "it finds what trying every sequence finds" {
 test "it does so from any start" (keys: List<Keystroke>) {
   start = keyboard.parse("oovoto") + keys.first_items(12)
   expect_as_brute_force(Search { start, keys: Keystroke.all, depth: 2, extent })
+}
+
+test "it does so where only focus, visibility, the order of tabs or rectangles differ" {
+  start = keyboard.parse(each("ooso", "otoso", "otosoLxolo", "oosoJxolo"))
+  size = each(extent, Extent { width: 1, height: 1 })
+  expect_as_brute_force(Search { start, keys: Keystroke.all, depth: 2, extent: size })
 }
 
 test "splits may nest 200 deep" { expect found("so".repeat(200), "hx", 1) == [] }
