@@ -3,6 +3,7 @@
 ## Open questions
 - **Should the new core copy the old one where the old one breaks a rule?** It doesn't. The rule wins, and the command reports the difference. Everywhere else the old core's behavior is kept.
 - **Which window was "last used" in a group, once that one has closed or moved out?** The most recently used of those that are in the group now, however deeply they're nested.
+- **Does it count as a difference if windows that a small screen leaves no cells are in another order?** It does, if they share a corner, as it does for tabs. The report says that they have no cells.
 
 ## Rules that must always hold
 1. The windows that I can see cover the screen exactly, with no gaps or overlaps.
@@ -13,7 +14,7 @@
 6. A difference that I'm shown is real, and no shorter sequence of the same keys makes one.
 
 ## Other rules
-- Two screens differ if focus, the order of tabs, or any window's rectangle or visibility does. That includes the rectangle of a window behind a tab. Trees or memories that differ unseen don't count until a key shows it.
+- Two screens differ if focus, the order of windows that share a corner (as tabs do), or any window's rectangle or visibility does. That includes the rectangle of a window behind a tab. Trees or memories that differ unseen don't count until a key shows it.
 - Differences of one length are listed in the order of `--keys`, which is `osvthjklHJKLx` by default. Sequences that leave both cores in the same state count once.
 - `--after` is compared at its end and not along the way, and its keys don't count toward `--depth`. Spaces between keys are ignored.
 - A group divides its space evenly, and its tab strip takes none. On a small screen a window can get no cells, and isn't drawn. A side is 1 to 65,535 cells, as a terminal's is.

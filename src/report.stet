@@ -114,8 +114,22 @@ fn contrasts(screens: Both<Screen>) -> List<Text> {
     }
   }
 
-  if sentences.is_empty() and screens.differ() { sentences.push("The tabs are in another order.") }
+  if sentences.is_empty() and screens.differ() {
+    sentences.push(
+      if with_cells(screens.older) != with_cells(screens.newer) {
+        "The tabs are in another order."
+      } else {
+        "Windows that have no cells are in another order."
+      }
+    )
+  }
+
   sentences
+}
+
+// Windows with no cells can share a corner without being tabs.
+fn with_cells(screen: Screen) -> List<Pane> {
+  screen.panes.filter(pane => pane.rect.width > 0 and pane.rect.height > 0)
 }
 
 fn focus_of(screen: Screen) -> Text {

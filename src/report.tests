@@ -15,6 +15,12 @@ test contrast {
 
 expect contrast("oo", "ovo").has("Window 2 used to be 4x4 at 4,0, and now it's 8x2 at 0,2.")
 
+test "windows that have no cells aren't called tabs" {
+  var cores = Pair.after(keyboard.parse(each("oosoJxolo", "ovovoLxojo")))
+  expect contrasts(cores.screens(Extent { width: 1, height: 1 }))
+    == ["Windows that have no cells are in another order."]
+}
+
 test "memories that differ behind the stars are told apart" {
   outlines = Pair.after(keyboard.parse("otosoL")).outlines()
   expect with_memory(outlines.older) == "tabs(1 2 *3), remembering 3 1 2"
