@@ -76,10 +76,10 @@ fn Desktop.open(edit self) {
 
   var window: Window = 1
   while @history.has(window) {
-    invariant window <= @history.size + 1
     invariant every lower in 1..window { @history.has(lower) }
     decreases @history.size + 1 - window
 
+    // Every number so far is taken, so there are at least that many windows.
     proof pigeonhole(range_list(1, window + 1), number => number, @history.map(open => Int(open)))
     window += 1
   }

@@ -45,8 +45,10 @@ pub fn Search.run(self) -> Findings {
     invariant every tried in log { Search.try_keys returned (tried) }
     invariant every state in seen { was_compared(log, state, length) }
     invariant every keys in candidates { keys.size == length and @allows(keys) }
-    invariant was_tried(log, []) or candidates.has([])
     invariant every tried in log { tried.keys.size < length and tried.verdict is not :differed }
+
+    // The start, and each key from each state that agreed, has been tried or is about to be.
+    invariant was_tried(log, []) or candidates.has([])
     invariant every tried in log {
       if tried.verdict is :agreed {
         every key in @keys {
@@ -92,6 +94,7 @@ pub fn Search.run(self) -> Findings {
     }
 
     if not shortest.is_empty() or agreeing.is_empty() or length == @depth {
+      // A search that ran out of new states has covered every depth.
       spec reach = if shortest.is_empty() { @depth } else { length }
       prove is_explored(log, @keys, reach)
       prove every cores: Machine, keys: List<Keystroke> {

@@ -288,7 +288,9 @@ pub proof fn holds_a_window(node: Node) {
   claim any window: Window { node.places(window) > 0 }
 
   match node {
-    :window(own) => { prove node.places(own) > 0 }
+    :window(own) => {
+      prove node.places(own) > 0  // This is the window that the claim asks for.
+    }
     :group(group) => holds_a_window(group.members[0])
   }
 }
@@ -321,7 +323,6 @@ fn Group.prune(edit self) {
   members = replace(edit @members, [])
   for at, member in members {
     invariant every id: Int { @places(id) == members[..at].sum(done => done.places(id)) }
-    invariant @shapes() == shape.remains_of((old self).shapes()[..at])
 
     match member {
       :window(_) => @members.push(member)

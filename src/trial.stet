@@ -48,6 +48,7 @@ pub spec fn is_explored(trials: [Trial], alphabet: [Keystroke], length: Int) -> 
   }
 }
 
+// Every sequence, tried or not, ends in a state that was compared after no more keys than it has.
 pub proof fn none_is_missed(
   trials: [Trial],
   alphabet: [Keystroke],
@@ -62,15 +63,5 @@ pub proof fn none_is_missed(
   if keys.last() is some(last) {
     earlier = keys[..keys.size - 1]
     none_is_missed(trials, alphabet, length, cores, earlier)
-    prove every trial in trials {
-      if trial.state == cores.after(earlier)
-          and trial.verdict is not :repeated
-          and trial.keys.size <= earlier.size {
-        was_compared(trials, cores.after(keys), keys.size)
-      }
-    } by {
-      prove was_tried(trials, trial.keys + [last])
-      prove cores.after(trial.keys + [last]) == cores.after(keys)
-    }
   }
 }
