@@ -19,10 +19,12 @@ pub fn Pair.after(keys: [Keystroke]) -> Pair {
   pair
 }
 
+pub type Snapshot { older: Outline, newer: Desktop }
+
+pub fn Pair.snapshot(self) -> Snapshot { Snapshot { older: @older.outline(), newer: @newer } }
+
 // Makes another pair in the same state.
-pub fn Pair.fork(self) -> Pair {
-  Pair { older: OldCore.from_outline(@older.outline()), newer: @newer }
-}
+pub fn Snapshot.fork(self) -> Pair { Pair { older: OldCore.from_outline(@older), newer: @newer } }
 
 pub fn Pair.press(edit self, keys: [Keystroke]) {
   @older.press(keys)

@@ -16,7 +16,7 @@ test "a fork does what the pair that it came from does" (
   later: List<Keystroke>,
 ) {
   var pair = Pair.after(keyboard.parse(start.letters) + earlier)
-  var forked = pair.fork()
+  var forked = pair.snapshot().fork()
   expect forked.outlines() == pair.outlines()
   for key in later {
     pair.press([key])

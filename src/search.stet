@@ -1,6 +1,6 @@
 // Finds the shortest key sequences after which the two cores show different screens.
 import ./keyboard { Keystroke }
-import ./pair { Pair }
+import ./pair { Pair, Snapshot }
 import ./screen { Extent }
 import ./trial { Machine, Trial, Verdict, was_compared, was_tried, is_explored, none_is_missed }
 
@@ -37,7 +37,7 @@ pub fn Search.run(self) -> Findings {
 
   claim before Pair.after(keys) { keys == @start }
 
-  origin = Pair.after(@start)
+  origin = Pair.after(@start).snapshot()
   var seen = Set<Text>(), candidates: List<List<Keystroke>> = [[]], length = 0
   spec var log: [Trial] = []
   loop {
@@ -122,7 +122,7 @@ spec fn explains_trials(cores: Machine) -> Bool {
   every Search.try_keys returned tried { cores.explains(tried) }
 }
 
-fn Search.try_keys(self, origin: Pair, take keys: List<Keystroke>, seen: Set<Text>) -> Trial {
+fn Search.try_keys(self, origin: Snapshot, take keys: List<Keystroke>, seen: Set<Text>) -> Trial {
   claim if succeeds {
     result.keys == keys and (result.verdict is :repeated) == seen.has(result.state)
   }
