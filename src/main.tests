@@ -97,6 +97,26 @@ fn lines_starting(prefix: Str, ran: CommandResult) -> List<Text> {
   ran.stdout.lines().filter_map(line => "{try line.strip_prefix(prefix)}")
 }
 
+test "play says what each key does" with scenarios {
+  with_tool(() => {
+    expect lines_starting("After key ", run_command("play osvthjklHJKLx")) == [
+      "1, o (open a window):",
+      "2, s (split side by side):",
+      "3, v (split top to bottom):",
+      "4, t (start a tab group):",
+      "5, h (focus left):",
+      "6, j (focus down):",
+      "7, k (focus up):",
+      "8, l (focus right):",
+      "9, H (move left):",
+      "10, J (move down):",
+      "11, K (move up):",
+      "12, L (move right):",
+      "13, x (close the window):",
+    ]
+  })
+}
+
 test "find draws as many differences as --show says, in the order of the keys" with scenarios {
   headings: List<Text> = [
     "1 of 6: o o s o J k",

@@ -24,6 +24,17 @@ test "the focused window has a double frame, and tabs are listed in order" {
     """
 }
 
+test "windows are drawn from left to right, and only the one with tabs lists them" {
+  expect draw("ovoo L to", 18, 6) == """
+    ┌───────┐╔ 3 [4] ╗
+    │   1   │║       ║
+    └───────┘║       ║
+    ┌───────┐║   4   ║
+    │   2   │║       ║
+    └───────┘╚═══════╝
+    """
+}
+
 test "an empty screen, and windows with little or no room" {
   expect draw("", 3, 2) == "···\n···"
   expect draw("otooh", 7, 2) == "╔═2/3═╗\n╚══2══╝"

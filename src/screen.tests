@@ -54,3 +54,9 @@ test "the order of tabs can be seen, and the order of the tree can't" {
   expect checked([left, right, tab]) == checked([right, tab, left])
   expect checked([left, right, tab]) != checked([left, tab, right])
 }
+
+test "nor can the order of windows that are one above the other" {
+  top = Pane { ..strip(1, 0, 10), rect: Rect { x: 0, y: 0, width: 10, height: 2 } }
+  bottom = Pane { ..strip(2, 0, 10), rect: Rect { ..top.rect, y: 2 } }
+  expect checked([top, bottom]) == checked([bottom, top])
+}
