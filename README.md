@@ -55,16 +55,28 @@ The old core (legacy/) keeps a hidden list of recent members in each group. It h
 
 ## What's proved, checked and tested
 
-**Proved** of the new core, for every key press that finishes:
-- Each open window is in the tree exactly once. Only `o` adds one, and only `x` removes one, which is the focused one.
-- Exactly one open window has focus whenever any are open.
-- Moving focus into a group lands on its latest window in the history, and leaves the tree alone. Finding the group in that direction is only tested, and so is that the history matches the focus that was shown.
-- After a move or a close, every group but the outermost has at least two members.
+**Proved of every key press** in the new core. The claims are on `Desktop.press`, in the terms of src/rules.stet.
+- Each open window is in the tree exactly once. `o` opens exactly one, with the lowest free number, and focuses it. `x` closes the focused one. No other key adds or removes any.
+- Exactly one open window has focus whenever any are open. It's last in the history, where the others keep their order.
+- A focus key goes to the neighbor that way, in the innermost group that has one, and lands on the window that was last used there. With no neighbor it does nothing, and it never changes the tree.
+- Closing focuses the last used window of the innermost group that has another.
+- Opening, splitting, moving and closing leave the tree that a plain model of NOTES.md's rules gives (src/shape.stet), and never change the order of the other windows.
+- Only the outermost group is ever empty. After a move or a close, every other has at least two members.
+- The press finishes without a panic, unless stack or memory runs out.
 
-**Checked on every screen** that either core gives, since nothing is proved about C: its visible windows cover it exactly, with no gaps or overlaps, and exactly one has focus, unless it has no windows. It's proved that no screen that breaks those rules passes the check.
+These proofs stop at the tree and the history. Passing those to C for their rectangles is only tested.
+
+**Proved of the search,** if it finishes (`Search.run`):
+- Each difference that it finds is a sequence of the allowed keys, within the depth, which it pressed and got different screens for.
+- If any such sequence makes the cores differ, it finds a difference, and none that's longer. This assumes that the state which it records for the cores decides whether their screens differ, and which state each key leads to.
+
+That assumption is only tested, since nothing is proved about C. So is src/pair.stet, which copies the cores, presses their keys and fetches their screens for the search.
+
+**Checked on every screen** that either core gives: each open window is laid out once, even behind a tab, and no other is. If any are open, the visible ones cover the screen exactly, with no gaps or overlaps, and exactly one window has focus, and is visible. It's proved that a screen passes the check if and only if it keeps those rules, and that the new core's screens have its own windows and focus. The old core's open windows are taken from its own tree.
 
 **Only tested:**
-- Those checks pass, every open window gets a rectangle, and nothing panics.
+- Those checks pass, and nothing outside the new core's key presses panics.
+- Groups divide their space evenly and show their last used tab, and two screens differ just when NOTES.md says. Both are compared with plain versions (src/plain.tests).
 - From the same tree and memory, each key gives both cores the same tree and focus. That's tried for every sequence of up to 7 keys, and for longer random ones.
-- The search finds the same shortest differences as trying every sequence does.
-- That each key runs the right command, and the pictures, the reports and the command line.
+- The search lists all the shortest differences, in order. It's compared with trying every sequence from an empty screen, and judging each by those plain versions.
+- Which letter is which key, and the pictures, the reports and the command line.
