@@ -24,6 +24,8 @@ pub fn Desktop.new() -> Desktop {
 }
 
 pub fn Desktop.focused(self) -> Window? {
+  claim result == @history.last()  // The rules in rules.stet take this to be the focus.
+
   // An open window has focus whenever any are open.
   claim match result {
     some(window) => @root.places(window) == 1
