@@ -23,6 +23,19 @@ check 0 'Nothing differs within 10 keys' find --keys osvthjkl --depth 10
 check 2 'must be letters' play oq
 check 0 usage --help
 
+# A report that's lost to a full disk gives no verdict, whether the cores agree or differ.
+if [ -c /dev/full ]; then
+  for arguments in 'play oo' 'find --depth 5' 'play oosoJk' 'find' 'find --height 5000'; do
+    code=0
+    "$PROGRAM" $arguments > /dev/full 2> out || code=$?
+    if [ "$code" != 101 ] || ! grep -qF "couldn't write" out; then
+      echo "$arguments: expected exit code 101 and a message on a full disk, but got $code:"
+      cat out
+      exit 1
+    fi
+  done
+fi
+
 # A deep tree, a long session and the largest screen.
 repeat() { yes "$1" | head -n "$2" | tr -d '\n'; }
 check 1 'takes 2 keys after' find --after "$(repeat sovo 150)" --show 0
