@@ -52,6 +52,12 @@ Keys is FromText {
 Options is cli.Cli { command as "COMMAND" }
 
 fn main() -> u8 {
+  // Exit codes 0 and 1 are the comparison's verdict, and mean that all of its report was written.
+  claim every run returned differed { result > 1 or (result == 1) == differed }
+  claim result > 1
+    or run never called
+    or after Console.print returned _ { Stdout.flush returned :done }
+
   options = cli.read<Options>("samekeys") catch e { return cli.report(e) }
   extent = Extent { width: options.width, height: options.height }
   have_differed = run(options.command, extent) catch flaw {
