@@ -64,6 +64,11 @@ fn main() -> u8 {
     return io.report(3, "samekeys: a core is broken: {flaw.message}")
   }
 
+  // The runtime would exit with 101 for lost output too, but only in place of 0.
+  if Stdout.flush() is :failed(reason) {
+    return io.report(101, "samekeys: couldn't write the report: {reason}")
+  }
+
   if have_differed { 1 } else { 0 }
 }
 
