@@ -35,6 +35,12 @@ test "windows are drawn from left to right, and only the one with tabs lists the
     """
 }
 
+test "a crowded tab is listed once" {
+  // Both have two tabs, and the first is a split in which window 1 gets no cells.
+  expect draw("otoh vooooooooo l", 13, 9).lines()[0] == "╔══ 3 [2] ══╗"
+  expect draw("otoh sooooo l", 5, 3).lines()[0] == "╔2/2╗"
+}
+
 test "an empty screen, and windows with little or no room" {
   expect draw("", 3, 2) == "···\n···"
   expect draw("otooh", 7, 2) == "╔═2/3═╗\n╚══2══╝"
