@@ -1,6 +1,8 @@
 import ./desktop { Desktop }
 import ./keyboard { Keystroke }
+import ./outline { Window }
 import ./screen { Cells, Extent }
+import ./tree { Node }
 
 fn lines_after(keys: [Keystroke], width: Cells, height: Cells) -> List<Text> {
   var desktop = Desktop()
@@ -52,4 +54,40 @@ test "an empty screen, and windows with little or no room" {
 test "every line is as wide as the screen" (keys: List<Keystroke>, width: u8, height: u8) {
   lines = lines_after(keyboard.parse("oovoto") + keys, width, height)
   expect lines.all(text => text.char_count() == width)
+}
+
+// Any two listed windows are in different tabs of one group, and no tab beside `front` is left out.
+fn expect_real_tabs(node: Node, front: Window, listed: [Window]) {
+  :group(group) = node else return
+  named = group.members.count(member => listed.any(window => member.has(window)))
+  if group.layout != :tabs {
+    expect named <= 1
+  } else if group.members.has(:window(front)) and group.members.size > 1 {
+    expect named == group.members.size
+  }
+
+  for member in group.members { expect_real_tabs(member, front, listed) }
+}
+
+// This is small enough that some windows often get no cells.
+type Cramped = Int where 1 <= it <= 8
+
+test "a strip lists a window's own tabs, and nothing that isn't a tab" (
+  keys: List<Keystroke>,
+  width: Cramped,
+  height: Cramped,
+) {
+  var desktop = Desktop()
+  for key in keyboard.parse(each("oovoto", "otoh vooo l sooo")) + keys {
+    desktop.press(key)
+    screen = desktop.screen(Extent { width, height })
+    for pane in screen.panes {
+      if not pane.covers(pane.rect.x, pane.rect.y) { continue }
+      strip = tab_strip(screen, pane, Int.max_value())
+      listed = desktop.history.filter(
+        window => strip.contains(" {window} ") or strip.contains("[{window}]")
+      )
+      expect_real_tabs(:group(desktop.root), pane.window, listed)
+    }
+  }
 }
