@@ -18,6 +18,7 @@
 - Differences of one length are listed in the order of `--keys`, which is `osvthjklHJKLx` by default. Sequences that leave both cores in the same state count once.
 - `--after` is compared at its end and not along the way, and its keys don't count toward `--depth`. Spaces between keys are ignored.
 - A group divides its space evenly, and its tab strip takes none. On a small screen a window can get no cells, and isn't drawn. A side is 1 to 65,535 cells, as a terminal's is.
+- A frame lists as its tabs the windows that have cells and share its top left corner. So a tab that holds a split is named by one of its windows, and nested tab groups with the same corner make one list.
 - The screen starts as an empty row, and only `o` does anything while it's empty. A new window takes the lowest free number.
 - Splitting a window that's alone in its group changes that group's layout.
 - Tabs run from left to right. Focus doesn't wrap around.

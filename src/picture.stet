@@ -38,8 +38,7 @@ fn pane_line(screen: Screen, pane: Pane, y: Int) -> Text {
 // it gives this one's position, as in "2/3".
 fn tab_strip(screen: Screen, pane: Pane, room: Int) -> Text {
   tabs = screen.panes.filter(
-    other => other == pane
-      or (not other.is_visible and other.rect.x == pane.rect.x and other.rect.y == pane.rect.y)
+    other => other.has_cells() and other.rect.x == pane.rect.x and other.rect.y == pane.rect.y
   )
   if tabs.size == 1 { return "" }
 

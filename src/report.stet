@@ -127,10 +127,7 @@ fn contrasts(screens: Both<Screen>) -> List<Text> {
   sentences
 }
 
-// Windows with no cells can share a corner without being tabs.
-fn with_cells(screen: Screen) -> List<Pane> {
-  screen.panes.filter(pane => pane.rect.width > 0 and pane.rect.height > 0)
-}
+fn with_cells(screen: Screen) -> List<Pane> { screen.panes.filter(pane => pane.has_cells()) }
 
 fn focus_of(screen: Screen) -> Text {
   focused = screen.panes.first_where(pane => pane.has_focus) else return "nothing"

@@ -18,6 +18,9 @@ fn Rect.has(self, x: Int, y: Int) -> Bool { @x <= x < @x + @width and @y <= y < 
 
 pub fn Pane.covers(self, x: Int, y: Int) -> Bool { @is_visible and @rect.has(x, y) }
 
+// Windows with no cells can share a corner without being tabs.
+pub fn Pane.has_cells(self) -> Bool { @rect.width > 0 and @rect.height > 0 }
+
 // Panes come from C, about which nothing is proved, so a Screen is only made by checking them.
 //
 // They're in order of their top left corners, and those that share a corner are in the order of
