@@ -92,6 +92,14 @@ test "find says how far it looked" with scenarios {
   })
 }
 
+test "find compares screens of the size that's asked for" with scenarios {
+  with_tool(() => {
+    arguments = "find --after oosoJkttslo --depth 0"
+    expect run_command(arguments).exit_code == 1
+    expect run_command("{arguments} --width 1 --height 1").exit_code == 0
+  })
+}
+
 // The rest of each printed line that has this prefix.
 fn lines_starting(prefix: Str, ran: CommandResult) -> List<Text> {
   ran.stdout.lines().filter_map(line => "{try line.strip_prefix(prefix)}")

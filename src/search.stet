@@ -36,6 +36,7 @@ pub fn Search.run(self) -> Findings {
   }
 
   claim before Pair.after(keys) { keys == @start }
+  claim before Pair.screens(_, extent) { extent == @extent }
 
   origin = Pair.after(@start).snapshot()
   var seen = Set<Text>(), candidates: List<List<Keystroke>> = [[]], length = 0
@@ -127,7 +128,8 @@ fn Search.try_keys(self, origin: Snapshot, take keys: List<Keystroke>, seen: Set
     result.keys == keys and (result.verdict is :repeated) == seen.has(result.state)
   }
 
-  // The state and the verdict are what the cores gave, once these keys had been pressed.
+  // The state and the verdict are what one pair of cores gave, once these keys had been pressed.
+  claim Snapshot.fork.calls.size <= 1 and Pair.after never called
   claim Pair.press.calls.size <= 1
   claim before Pair.state(_) { Pair.press(keys: keys) called }
   claim before Pair.screens(_, extent) { extent == @extent and Pair.press(keys: keys) called }
