@@ -33,6 +33,28 @@ test "play exits with 1 for a difference, even if a later key mends it" with sce
   })
 }
 
+test "play shows memories that differ unseen, and doesn't count them" with scenarios {
+  with_tool(() => {
+    played = run_command("play otosoL --width 5 --height 1")
+    expect played.exit_code == 0
+    expect played.stdout.lines().last_items(4) == [
+      "After key 6, L (move right):",
+      "  ██3██",
+      "  old: tabs(1 2 *3), remembering 3 1 2",
+      "  new: tabs(1 2 *3), remembering 3 2 1",
+    ]
+  })
+}
+
+test "play draws and counts a difference that leaves focus alone" with scenarios {
+  with_tool(() => {
+    played = run_command("play otosoJ --width 5 --height 2")
+    expect played.exit_code == 1
+    expect played.stdout.lines().last_items(8).first_items(4)
+      == ["After key 6, J (move down):", "  old      new", "  ░░1░░    ░░2░░", "  ██3██    ██3██"]
+  })
+}
+
 test "a wrong command line exits with 2" with scenarios {
   with_tool(() => {
     for arguments in ["", "play oq", "play o --width 0", "play o --height 65536"] {
@@ -158,6 +180,9 @@ fn partings(letters: Str) -> List<Text> {
 test "find names the key since which the hidden states have stayed apart" with scenarios {
   with_tool(() => {
     expect partings("oosoJ vokk") == ["key 5, J (move down):"]
+
+    // This parting is further back in the memories than the stars show.
+    expect partings("otosoL Jx") == ["key 6, L (move right):"]
 
     // Closing every window mends the parting at key 5.
     expect partings("oosoJ xxx oosoJk") == ["key 13, J (move down):"]

@@ -21,6 +21,12 @@ test "windows that have no cells aren't called tabs" {
     == ["Windows that have no cells are in another order."]
 }
 
+test "tabs that have a single cell are still called tabs" {
+  var cores = Pair.after(keyboard.parse("otosoLxolo"))
+  expect contrasts(cores.screens(Extent { width: 1, height: 1 }))
+    == ["The tabs are in another order."]
+}
+
 test "memories that differ behind the stars are told apart" {
   outlines = Pair.after(keyboard.parse("otosoL")).outlines()
   expect with_memory(outlines.older) == "tabs(1 2 *3), remembering 3 1 2"
