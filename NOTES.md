@@ -4,6 +4,8 @@
 - **Should the new core copy the old one where the old one breaks a rule?** It doesn't. The rule wins, and the command reports the difference. Everywhere else the old core's behavior is kept.
 - **Which window was "last used" in a group, once that one has closed or moved out?** The most recently used of those that are in the group now, however deeply they're nested.
 - **Does it count as a difference if windows that a small screen leaves no cells are in another order?** It does, if they share a corner, as it does for tabs. The report says that they have no cells.
+- **Should focus be able to rest on a window that has no cells?** It can, as in the old core, so the picture then shows no focus. On the default screen, that's the top window of a column of ten. Skipping such windows would make the keys depend on the screen's size.
+- **Should `find` refuse keys that can never open a window,** such as `--keys hjkl` or `--keys ''` with no `--after`? It doesn't. It compares the empty screen, says that nothing differs, and exits with 0.
 
 ## Rules that must always hold
 1. The windows that I can see cover the screen exactly, with no gaps or overlaps.
@@ -23,6 +25,6 @@
 - Splitting a window that's alone in its group changes that group's layout.
 - Tabs run from left to right. Focus doesn't wrap around.
 - A moved window swaps with a neighboring window. It enters a neighboring group at the near end, or from the side, after the member that was last used.
-- With no neighbor in its group, a moved window steps out to the nearest enclosing group that runs that way, or else takes that whole edge of the screen.
+- With no neighbor in its group, a moved window steps out to the nearest enclosing group that runs that way, or else takes that whole edge of the screen. That makes the outermost group a row or a column, even if no other window is open.
 - Closing focuses the last used window of the innermost group that has another.
-- A move or a close cleans up the whole tree, so it also cancels a split that nothing has been opened in. The outermost group keeps its layout, even with one window or none.
+- A move or a close cleans up the whole tree, so it also cancels a split that nothing has been opened in. Cleanup keeps the outermost group's layout, even with one window or none. But if all that it holds is another group, that one takes its place.

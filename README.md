@@ -74,7 +74,7 @@ That assumption is only tested, since nothing is proved about C. So is src/pair.
 
 **Proved of the command:** once it has compared the cores, it exits with 0 or 1 only if all that it printed was written.
 
-**Checked on every screen** that either core gives: each open window is laid out once, even behind a tab, and no other is. If any are open, the visible ones cover the screen exactly, with no gaps or overlaps, and exactly one window has focus, and is visible. It's proved that a screen passes the check if and only if it keeps those rules, and that the new core's screens have its own windows and focus. The old core's open windows are taken from its own tree.
+**Checked on every screen** that either core gives: each open window is laid out once, even behind a tab, and no other is. If any are open, the visible ones cover the screen exactly, with no gaps or overlaps, and exactly one window has focus. That one isn't behind a tab, though a crowded screen can leave it no cells. It's proved that a screen passes the check if and only if it keeps those rules, and that the new core's screens have its own windows and focus. The old core's open windows are taken from its own tree.
 
 **Only tested:**
 - Those checks pass, and nothing outside the new core's key presses panics.
