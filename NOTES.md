@@ -1,11 +1,7 @@
 # Notes
 
 ## Open questions
-- **Should the new core copy the old one where the old one breaks a rule?** It doesn't. The rule wins, and the command reports the difference. Everywhere else the old core's behavior is kept.
-- **Which window was "last used" in a group, once that one has closed or moved out?** The most recently used of those that are in the group now, however deeply they're nested.
-- **Does it count as a difference if windows that a small screen leaves no cells are in another order?** It does, if they share a corner, as it does for tabs. The report says that they have no cells.
-- **Should focus be able to rest on a window that has no cells?** It can, as in the old core, so the picture then shows no focus. On the default screen, that's the top window of a column of ten. Skipping such windows would make the keys depend on the screen's size.
-- **Should `find` refuse keys that can never open a window,** such as `--keys hjkl` or `--keys ''` with no `--after`? It doesn't. It compares the empty screen, says that nothing differs, and exits with 0.
+- **Should a picture mark the focus on a window whose number fills all of its cells?** It doesn't, which falls short of rule 8. The last two pictures of `play ooh --width 2 --height 1` are both `12`, and only the stars in the trees under them tell the focus. It takes a window that's one line high and exactly as wide as its number. The owner's case `find --after oosoJ --keys k --width 1 --height 2` asks for just such a picture before the last key, with nothing under it, so the case was followed. Drawing `█` in place of that number, or adding a line, would close the gap and change that case's answer.
 
 ## Rules that must always hold
 1. The windows that I can see cover the screen exactly, with no gaps or overlaps.
@@ -14,12 +10,18 @@
 4. No key loses or duplicates a window, and closing takes only the focused one.
 5. My keys do what they always did, unless the old core had misremembered where I'd been.
 6. A difference that I'm shown is real, and no shorter sequence of the same keys makes one.
+7. I'm never told that nothing differs for a start and keys that could never put a window on the screen.
+8. Whenever a window is open, each picture shows me the focus, or a line under it says which window has it. (The open question has the one exception.)
 
 ## Other rules
-- Two screens differ if focus, the order of windows that share a corner (as tabs do), or any window's rectangle or visibility does. That includes the rectangle of a window behind a tab. Trees or memories that differ unseen don't count until a key shows it.
+- Where the old core breaks a rule, the new one follows the rule, and the command reports the difference. Everywhere else the old core's behavior is kept.
+- A group's "last used" window is the most recently used of those that are in it now, however deeply they're nested.
+- Two screens differ if focus, the order of windows that share a corner (as tabs do), or any window's rectangle or visibility does. That includes the rectangle of a window behind a tab, and the order of windows with no cells that share a corner, which the report says have no cells. Trees or memories that differ unseen don't count until a key shows it.
 - Differences of one length are listed in the order of `--keys`, which is `osvthjklHJKLx` by default. Sequences that leave both cores in the same state count once.
 - `--after` is compared at its end and not along the way, and its keys don't count toward `--depth`. Spaces between keys are ignored.
+- `find` refuses a search if `--keys` has no `o` and no window is open at the end of any `--after`, whatever `--depth` and `--show` are. It prints nothing, says on standard error how to get a window, and exits with 2. Every other search runs, even at `--depth 0`.
 - A group divides its space evenly, and its tab strip takes none. On a small screen a window can get no cells, and isn't drawn. A side is 1 to 65,535 cells, as a terminal's is.
+- Focus can rest on a window with no cells, since the keys mustn't depend on the screen's size. A line directly under the picture then names that window, before any other sentence and in place of none. Two pictures side by side get a line for each core that it's true of, the old one first. An empty screen gets none, and nor does a window that's only too small for its number.
 - A frame lists as its tabs the windows that have cells and share its top left corner. So a tab that holds a split is named by one of its windows, and nested tab groups with the same corner make one list.
 - The screen starts as an empty row, and only `o` does anything while it's empty. A new window takes the lowest free number.
 - Splitting a window that's alone in its group changes that group's layout.
