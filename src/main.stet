@@ -3,8 +3,8 @@ import cli
 import io
 import ./keyboard { Keystroke }
 import ./report
-import ./screen { Extent }
-import ./search { Search }
+import ./screen { Extent, Flaw }
+import ./search { NoWindows, Search }
 
 // Shows where the same keys leave windows or focus in different places in two tiling cores.
 //
@@ -60,8 +60,16 @@ fn main() -> u8 {
 
   options = cli.read<Options>("samekeys") catch e { return cli.report(e) }
   extent = Extent { width: options.width, height: options.height }
-  have_differed = run(options.command, extent) catch flaw {
-    return io.report(3, "samekeys: a core is broken: {flaw.message}")
+  have_differed = run(options.command, extent) catch e {
+    return match e {
+      NoWindows(_) => cli.report(
+        cli.invalid(
+          "samekeys",
+          "no window would ever be open, so add o to --keys or open one with --after",
+        )
+      )
+      Flaw(flaw) => io.report(3, "samekeys: a core is broken: {flaw.message}")
+    }
   }
 
   // The runtime would exit with 101 for lost output too, but only in place of 0.

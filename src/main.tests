@@ -114,6 +114,47 @@ test "find says how far it looked" with scenarios {
   })
 }
 
+test "find refuses a search that could never have a window" with scenarios {
+  arguments = each(
+    "--keys hjklHJKLx",
+    "--keys svthl --after ooxx --depth 0",
+    "--keys ''",
+    "--keys '' --after '' --show 0",
+    "--keys x --after svt --depth 1000000000",
+    "--keys hjkl --after 'oosoJk xxx'",  // The cores differ along the way.
+  )
+  stderr = "samekeys: no window would ever be open, so add o to --keys or open one with --after"
+    + " (see --help)\n"
+  with_tool(() => {
+    expect run_command("find {arguments}") == CommandResult { exit_code: 2, stderr }
+  })
+}
+
+test "find runs if a window is open at the start, or a key could open one" with scenarios {
+  (arguments, exit_code, verdict) = each(
+    ("--keys '' --after oox", 0, "1 state. Nothing differs within 8 keys after o o x."),
+    ("--keys x --after xxo", 0, "2 states. Nothing differs within 8 keys after x x o."),
+    ("--keys ho --depth 0", 0, "1 state. Nothing differs within 0 keys."),
+    ("--keys o --after ox --depth 1", 0, "2 states. Nothing differs within 1 key after o x."),
+    (
+      "--keys hjklHJKLx --after ooso --show 0",
+      1,
+      "27 states. The shortest difference takes 2 keys after o o s o.",
+    ),
+  )
+  with_tool(() => {
+    expect run_command("find {arguments}")
+      == CommandResult { exit_code, stdout: "Compared {verdict}\n" }
+  })
+}
+
+test "play accepts keys that open no window" with scenarios {
+  stdout = "After key 1, h (focus left):\n  ··\n  row()\n"
+  with_tool(() => {
+    expect run_command("play h --width 2 --height 1") == CommandResult { stdout }
+  })
+}
+
 test "find compares screens of the size that's asked for" with scenarios {
   with_tool(() => {
     arguments = "find --after oosoJkttslo --depth 0"

@@ -19,7 +19,7 @@ pub fn Pair.after(keys: [Keystroke]) -> Pair {
   pair
 }
 
-pub type Snapshot { older: Outline, newer: Desktop }
+pub type Snapshot { older: Outline, pub readonly newer: Desktop }
 
 pub fn Pair.snapshot(self) -> Snapshot { Snapshot { older: @older.outline(), newer: @newer } }
 

@@ -14,6 +14,9 @@ pub data Findings {
   states: Size,
 }
 
+// Such a search would only see the empty screen, so finding no difference would mean nothing.
+pub data NoWindows {}
+
 // Searches breadth first. The candidates leave out `start`, which is only pressed once.
 pub fn Search.run(self) -> Findings {
   // Each difference is real: those keys were pressed, and the screens differed.
@@ -39,6 +42,8 @@ pub fn Search.run(self) -> Findings {
   claim before Pair.screens(_, extent) { extent == @extent }
 
   origin = Pair.after(@start).snapshot()
+  if origin.newer.history.is_empty() and not @keys.has(:open) { fail NoWindows {} }
+
   var seen = Set<Text>(), candidates: List<List<Keystroke>> = [[]], length = 0
   spec var log: [Trial] = []
   loop {

@@ -26,6 +26,24 @@ test "a search ends when it runs out of states" {
   expect search_of("ooo", "hl", 1_000_000_000).run() == Findings { shortest: [], states: 4 }
 }
 
+// The search only asks the new core, so this asks the old one.
+test "a search is refused just when the old core has no window, and no key gives it one" (
+  earlier: List<Keystroke>,
+  keys: List<Keystroke>,
+) {
+  start = keyboard.parse(each("", "oosoJk")) + earlier + keyboard.parse(each("", "xxx"))
+  var older = OldCore.empty()
+  older.press(start)
+  var had_window = not older.outline().windows().is_empty()
+  for key in keys {
+    older.press([key])
+    if not older.outline().windows().is_empty() { had_window = true }
+  }
+
+  search = Search { start, keys, depth: 0, extent }
+  if had_window { expect search.run() succeeds } else { expect search.run() fails NoWindows {} }
+}
+
 // Presses every sequence from an empty screen, without Pair or Screen. Of the differences that end
 // in the same state, it keeps the first.
 fn by_brute_force(search: Search) -> List<List<Keystroke>> {

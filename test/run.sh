@@ -21,6 +21,7 @@ check 1 'Focus used to be on window 1' play ovosoLh
 check 1 'Difference 1 of 6: o o s o J k' find
 check 0 'Nothing differs within 10 keys' find --keys osvthjkl --depth 10
 check 2 'must be letters' play oq
+check 2 'no window would ever be open' find --keys ''
 check 0 usage --help
 
 # A report that's lost to a full disk gives no verdict, whether the cores agree or differ.
