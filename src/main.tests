@@ -245,6 +245,130 @@ test "cores that have closed different windows differ, and neither is broken" wi
   })
 }
 
+test "play says which window has focus while it has no cells" with scenarios {
+  stdout = """
+    After key 1, o (open a window):
+      1
+      row(*1)
+
+    After key 2, o (open a window):
+      2
+      row(1 *2)
+
+    After key 3, h (focus left):
+      2
+      Window 1 has focus, but no cells.
+      row(*1 2)
+
+    After key 4, x (close the window):
+      2
+      row(*2)
+
+    After key 5, x (close the window):
+      ·
+      row()
+
+    """
+  with_tool(() => {
+    expect run_command("play oohxx --width 1 --height 1") == CommandResult { stdout }
+  })
+}
+
+test "find says so of just the core that it's true of" with scenarios {
+  stdout = """
+    Compared 2 states. The shortest difference takes 1 key after o o s o J.
+
+    Difference 1 of 1: o o s o J k
+    The cores' hidden states part at key 5, J (move down):
+      old: column(row(*1 2) *3), remembering 3 1 2
+      new: column(row(1 *2) *3), remembering 3 2 1
+    Before the last key:
+      2
+      3
+    After key 6, k (focus up):
+      old  new
+      2    2
+      3    3
+      In the old core, window 1 has focus, but no cells.
+      Focus used to be on window 1, and now it's on window 2.
+      old: column(*row(*1 2) 3), remembering 1 2 3
+      new: column(*row(1 *2) 3), remembering 2 1 3
+
+    """
+  with_tool(() => {
+    expect run_command("find --after oosoJ --keys k --width 1 --height 2")
+      == CommandResult { exit_code: 1, stdout }
+  })
+}
+
+test "or of both, the old one first" with scenarios {
+  stdout = """
+    Compared 2 states. The shortest difference takes 1 key after o o s o J.
+
+    Difference 1 of 1: o o s o J k
+    The cores' hidden states part at key 5, J (move down):
+      old: column(row(*1 2) *3), remembering 3 1 2
+      new: column(row(1 *2) *3), remembering 3 2 1
+    Before the last key:
+      3
+    After key 6, k (focus up):
+      old  new
+      3    3
+      In the old core, window 1 has focus, but no cells.
+      In the new core, window 2 has focus, but no cells.
+      Focus used to be on window 1, and now it's on window 2.
+      old: column(*row(*1 2) 3), remembering 1 2 3
+      new: column(*row(1 *2) 3), remembering 2 1 3
+
+    """
+  with_tool(() => {
+    expect run_command("find --after oosoJ --keys k --width 1 --height 1")
+      == CommandResult { exit_code: 1, stdout }
+  })
+}
+
+test "or of the new one alone" with scenarios {
+  with_tool(() => {
+    searched = run_command("find --after oosoJlkHx --depth 0 --width 1 --height 1")
+    expect searched.stdout.lines().last_items(7).first_items(3) == [
+      "  3    3",
+      "  In the new core, window 1 has focus, but no cells.",
+      "  Focus used to be on window 3, and now it's on window 1.",
+    ]
+  })
+}
+
+test "find says where an unseen focus is before the last key too" with scenarios {
+  with_tool(() => {
+    searched = run_command("find --after oosoK --keys j --width 1 --height 1")
+    expect searched.stdout.contains(
+      "Before the last key:\n  2\n  Window 3 has focus, but no cells.\nAfter key 6"
+    )
+  })
+}
+
+test "both cores may name one window, and the sentence about order stays" with scenarios {
+  (letters, window, sentence) = each(
+    ("otosoLxolooK", 5, "The tabs are in another order."),
+    ("ovosoLHK", 3, "Windows that have no cells are in another order."),
+  )
+  with_tool(() => {
+    played = run_command("play {letters} --width 1 --height 1")
+    expect played.stdout.lines().last_items(5).first_items(3).join("\n") == """
+        In the old core, window {window} has focus, but no cells.
+        In the new core, window {window} has focus, but no cells.
+        {sentence}
+      """
+  })
+}
+
+test "a window that's only too small for its number gets no line about focus" with scenarios {
+  with_tool(() => {
+    played = run_command("play oooooooooo --width 10 --height 1")
+    expect played.stdout.lines().last_items(2) == ["  123456789█", "  row(1 2 3 4 5 6 7 8 9 *10)"]
+  })
+}
+
 test "a core that leaves a gap stops the command with 3" with scenarios {
   rect = Rect { x: 0, y: 0, width: 1, height: 1 }
   Legacy.arrange.answer_next([Pane { window: 1, rect, is_visible: true, has_focus: true }])

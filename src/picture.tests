@@ -91,3 +91,24 @@ test "a strip lists a window's own tabs, and nothing that isn't a tab" (
     }
   }
 }
+
+test "a picture marks the focus, unless it's unseen or the window's number fills it" (
+  keys: List<Keystroke>,
+  width: Cramped,
+  height: Cramped,
+) {
+  var desktop = Desktop()
+  for key in keyboard.parse(each("oovoto", "otoh vooo l sooo", "oooooooooo")) + keys {
+    desktop.press(key)
+    screen = desktop.screen(Extent { width, height })
+    drawn = List.filled_by(height, y => line(screen, y)).join("\n")
+    is_marked = drawn.contains("╔") or drawn.contains("█")
+    if screen.unseen_focus() is some(window) {
+      expect window == desktop.focused() and not is_marked
+    } else if screen.panes.first_where(pane => pane.has_focus) is some(focused) {
+      // NOTES.md asks whether this one should be marked too.
+      is_filled = focused.rect.height == 1 and focused.rect.width == "{focused.window}".size
+      expect is_marked == not is_filled
+    }
+  }
+}

@@ -72,6 +72,10 @@ fn print_screens(screens: Both<Screen>) {
   extent = screens.older.extent
   if not screens.differ() {
     for y in 0..extent.height { Console.print("  {picture.line(screens.newer, y)}") }
+    if screens.newer.unseen_focus() is some(window) {
+      Console.print("  Window {window} has focus, but no cells.")
+    }
+
     return
   }
 
@@ -80,7 +84,14 @@ fn print_screens(screens: Both<Screen>) {
     Console.print("  {picture.line(screens.older, y)}    {picture.line(screens.newer, y)}")
   }
 
+  print_unseen_focus("old", screens.older)
+  print_unseen_focus("new", screens.newer)
   for sentence in contrasts(screens) { Console.print("  {sentence}") }
+}
+
+fn print_unseen_focus(core: Str, screen: Screen) {
+  window = screen.unseen_focus() else return
+  Console.print("  In the {core} core, window {window} has focus, but no cells.")
 }
 
 fn print_outlines(outlines: Both<Outline>) {

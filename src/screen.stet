@@ -96,6 +96,12 @@ pub fn Screen.checked(extent: Extent, panes: [Pane], open: [Window]) -> Screen {
   Screen { extent, panes: sorted }
 }
 
+// The focused window, if it has no cells for a picture to draw it in.
+pub fn Screen.unseen_focus(self) -> Window? {
+  focused = try @panes.first_where(pane => pane.has_focus)
+  if focused.has_cells() { none } else { focused.window }
+}
+
 // Only looks where two edges cross, so a large screen costs no more than a small one.
 fn is_tiled(panes: [Pane], extent: Extent) -> Bool {
   claim result == tiles(panes, extent)

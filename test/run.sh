@@ -17,6 +17,7 @@ check() {
 }
 
 check 0 'row(1 *column(2 *3))' play oovo
+check 0 'Window 1 has focus, but no cells.' play ovoooooooookkkkkkkkk
 check 1 'Focus used to be on window 1' play ovosoLh
 check 1 'Difference 1 of 6: o o s o J k' find
 check 0 'Nothing differs within 10 keys' find --keys osvthjkl --depth 10
