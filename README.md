@@ -12,7 +12,7 @@ It needs a C compiler to build, and the folder tmp/samekeys.foreign beside it to
     tmp/samekeys find --after oovoto          # start from a layout of your own
     tmp/samekeys play oosoJk                  # draw the screen after each key
 
-It exits with 0 if the cores agree, 1 if they differ, 2 for a wrong command line or a missing samekeys.foreign, 3 if a core fails the checks below, and 101 if one crashes or the report can't be written. `--depth N` searches further. A search that finds nothing takes several times as much time and memory for each key of depth: 1.5 million states take about 45 seconds and 450 MB.
+It exits with 0 if the cores agree, 1 if they differ, 2 for a wrong command line, a search that could never have a window or a missing samekeys.foreign, 3 if a core fails the checks below, and 101 if one crashes or the report can't be written. `--depth N` searches further. A search that finds nothing takes several times as much time and memory for each key of depth: 1.5 million states take about 45 seconds and 450 MB.
 
     $ tmp/samekeys find --show 1 --width 18 --height 6
     Compared 1,068 states. The shortest difference takes 6 keys.
@@ -72,7 +72,9 @@ These proofs stop at the tree and the history. Passing those to C for their rect
 
 That assumption is only tested, since nothing is proved about C. So is src/pair.stet, which copies the cores, presses their keys and fetches their screens for the search.
 
-**Proved of the command:** once it has compared the cores, it exits with 0 or 1 only if all that it printed was written.
+**Proved of the command:**
+- Once it has compared the cores, it exits with 0 or 1 only if all that it printed was written.
+- It refuses a search, with 2 and no report, just when no sequence of the allowed keys, of any length, would leave a window open after the start. That counts the new core's windows. That the old core agrees is only tested.
 
 **Checked on every screen** that either core gives: each open window is laid out once, even behind a tab, and no other is. If any are open, the visible ones cover the screen exactly, with no gaps or overlaps, and exactly one window has focus. That one isn't behind a tab, though a crowded screen can leave it no cells. It's proved that a screen passes the check if and only if it keeps those rules, and that the new core's screens have its own windows and focus. The old core's open windows are taken from its own tree.
 

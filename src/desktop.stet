@@ -42,6 +42,7 @@ pub fn Desktop.press(edit self, key: Keystroke) {
   }
 
   claim key == :open or every window in @history { (old @history).has(window) }
+  claim @history.size == key.leaves_open((old @history).size)
 
   // No key shuffles the windows that it isn't about.
   claim if (if key == :open { @focused() } else { (old self).focused() }) is some(window) {
@@ -103,6 +104,7 @@ fn Desktop.split(edit self, layout: Layout) {
 
 fn Desktop.focus(edit self, direction: Direction) {
   claim @follows_focus(old self, direction)
+  claim @history.size == (old @history).size
 
   from = @focused() else return
   neighbor = @root.neighbor(from, direction) else return
@@ -120,6 +122,7 @@ fn Desktop.move(edit self, direction: Direction) {
 
 fn Desktop.close(edit self) {
   claim @follows_close(old self)
+  claim @history.size == max((old @history).size - 1, 0)
 
   window = @history.pop() else return
   heir = @root.heir(window, @history)
@@ -132,10 +135,19 @@ fn Desktop.close(edit self) {
 fn Desktop.use(edit self, window: Window) {
   claim @root == old @root
   claim @history == (old @history).filter(other => other != window) + [window]
+  claim @history.size == (old @history).size
   proved require @history.has(window)
 
+  prove @history.count_of(window) == 1
+  proof others_are_the_rest(@history, window)
   @history.retain(other => other != window)
   @history.push(window)
+}
+
+proof fn others_are_the_rest(windows: [Window], window: Window) {
+  claim windows.filter(other => other != window).size == windows.size - windows.count_of(window)
+
+  if not windows.is_empty() { others_are_the_rest(windows[..windows.size - 1], window) }
 }
 
 pub fn Desktop.outline(self) -> Outline { @root.outline(@history) }

@@ -16,6 +16,22 @@ pub table Keystroke | letter: Char | meaning: Str {
   close             | 'x'          | "close the window"
 }
 
+// How many windows these keys leave open, starting from an empty screen.
+pub spec fn windows_after(keys: [Keystroke]) -> Int {
+  claim result >= 0
+
+  last = keys.last() else return 0
+  last.leaves_open(windows_after(keys[..keys.size - 1]))
+}
+
+pub spec fn Keystroke.leaves_open(self, earlier: Int) -> Int {
+  match self {
+    :open => earlier + 1
+    :close => max(earlier - 1, 0)
+    else => earlier
+  }
+}
+
 pub data UnknownKey { letter: Char }
 
 // Reads one key for each letter. Spaces are only for the reader.

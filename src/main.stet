@@ -58,6 +58,10 @@ fn main() -> u8 {
     or run never called
     or after Console.print returned _ { Stdout.flush returned :done }
 
+  // Nothing is reported of a search that could never have a window, and it exits with 2.
+  claim before report.findings(searched, _, _) { searched.can_have_a_window() }
+  claim if (Search.run failed NoWindows) { result == 2 }
+
   options = cli.read<Options>("samekeys") catch e { return cli.report(e) }
   extent = Extent { width: options.width, height: options.height }
   have_differed = run(options.command, extent) catch e {

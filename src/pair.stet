@@ -14,6 +14,8 @@ pub fn Both.differ<T: Equal>(self) -> Bool { @older != @newer }
 
 // Presses these keys on an empty screen.
 pub fn Pair.after(keys: [Keystroke]) -> Pair {
+  claim result.newer.history.size == keyboard.windows_after(keys)
+
   var pair = Pair { older: OldCore.empty(), newer: Desktop() }
   pair.press(keys)
   pair
@@ -27,8 +29,16 @@ pub fn Pair.snapshot(self) -> Snapshot { Snapshot { older: @older.outline(), new
 pub fn Snapshot.fork(self) -> Pair { Pair { older: OldCore.from_outline(@older), newer: @newer } }
 
 pub fn Pair.press(edit self, keys: [Keystroke]) {
+  claim if (old @newer).history.is_empty() { @newer.history.size == keyboard.windows_after(keys) }
+
   @older.press(keys)
-  for key in keys { @newer.press(key) }
+  for at, key in keys {
+    invariant if (old @newer).history.is_empty() {
+      @newer.history.size == keyboard.windows_after(keys[..at])
+    }
+
+    @newer.press(key)
+  }
 }
 
 pub fn Pair.outlines(self) -> Both<Outline> {

@@ -38,9 +38,12 @@ pub fn Search.run(self) -> Findings {
     }
   }
 
+  claim (fails NoWindows) == not @can_have_a_window()
+
   claim before Pair.after(keys) { keys == @start }
   claim before Pair.screens(_, extent) { extent == @extent }
 
+  proof only_opening_gives_a_window(self)
   origin = Pair.after(@start).snapshot()
   if origin.newer.history.is_empty() and not @keys.has(:open) { fail NoWindows {} }
 
@@ -116,6 +119,36 @@ pub fn Search.run(self) -> Findings {
 
     candidates = agreeing.flat_map(keys => @keys.map(key => keys + [key]))
     length += 1
+  }
+}
+
+// Some sequence of the keys, of any length, leaves a window open after the start.
+pub spec fn Search.can_have_a_window(self) -> Bool {
+  any keys: List<Keystroke> {
+    keyboard.windows_after(@start + keys) > 0 and every key in keys { @keys.has(key) }
+  }
+}
+
+proof fn stays_empty(start: [Keystroke], keys: [Keystroke]) {
+  claim if keyboard.windows_after(start) == 0 and not keys.has(:open) {
+    keyboard.windows_after(start + keys) == 0
+  }
+
+  if not keys.is_empty() { stays_empty(start, keys[..keys.size - 1]) }
+}
+
+proof fn only_opening_gives_a_window(search: Search) {
+  claim search.can_have_a_window()
+    == (keyboard.windows_after(search.start) > 0 or search.keys.has(:open))
+
+  prove keyboard.windows_after(search.start + []) == keyboard.windows_after(search.start)
+  prove keyboard.windows_after(search.start + [Keystroke.open]) > 0
+  prove every keys: List<Keystroke> {
+    if keyboard.windows_after(search.start) == 0 and not keys.has(:open) {
+      keyboard.windows_after(search.start + keys) == 0
+    }
+  } by {
+    stays_empty(search.start, keys)
   }
 }
 
