@@ -40,7 +40,7 @@ It exits with 0 if the cores agree, 1 if they differ, 2 for a wrong command line
       old: column(*row(*1 2) 3), remembering 1 2 3
       new: column(*row(1 *2) 3), remembering 2 1 3
 
-A double frame has focus, and tabs are listed in a frame's top edge, as in `1 [2] 3`. In a tree, a star marks the member that its group would return to. "Remembering" lists the windows, taking each group's members from the most recent to the least.
+A double frame has focus, and tabs are listed in a frame's top edge, as in `1 [2] 3`. A window that's too thin for a frame has `█` around its number if it has focus, so it has no mark if the number fills it. If the focused window has no cells at all, a line under the picture says so, as in "Window 1 has focus, but no cells." In a tree, a star marks the member that its group would return to. "Remembering" lists the windows, taking each group's members from the most recent to the least.
 
 | Keys | What they do |
 |-|-|
@@ -75,6 +75,8 @@ That assumption is only tested, since nothing is proved about C. So is src/pair.
 **Proved of the command:**
 - Once it has compared the cores, it exits with 0 or 1 only if all that it printed was written.
 - It refuses a search, with 2 and no report, just when no sequence of the allowed keys, of any length, would leave a window open after the start. That counts the new core's windows. That the old core agrees is only tested.
+
+**Proved of an unseen focus** (`Screen.unseen_focus`): the focused window is picked for the line under a picture just when it covers no cell of the screen, and an empty screen has none to pick. Printing that line, and marking a focus that can be seen, are only tested.
 
 **Checked on every screen** that either core gives: each open window is laid out once, even behind a tab, and no other is. If any are open, the visible ones cover the screen exactly, with no gaps or overlaps, and exactly one window has focus. That one isn't behind a tab, though a crowded screen can leave it no cells. It's proved that a screen passes the check if and only if it keeps those rules, and that the new core's screens have its own windows and focus. The old core's open windows are taken from its own tree.
 
