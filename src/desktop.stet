@@ -79,6 +79,7 @@ fn Desktop.open(edit self) {
 
   var window: Window = 1
   while @history.has(window) {
+    // So the loop stops at the lowest number that's free.
     invariant every lower in 1..window { @history.has(lower) }
     decreases @history.size + 1 - window
 
@@ -138,7 +139,6 @@ fn Desktop.use(edit self, window: Window) {
   claim @history.size == (old @history).size
   proved require @history.has(window)
 
-  prove @history.count_of(window) == 1
   proof others_are_the_rest(@history, window)
   @history.retain(other => other != window)
   @history.push(window)

@@ -32,13 +32,7 @@ pub fn Pair.press(edit self, keys: [Keystroke]) {
   claim if (old @newer).history.is_empty() { @newer.history.size == keyboard.windows_after(keys) }
 
   @older.press(keys)
-  for at, key in keys {
-    invariant if (old @newer).history.is_empty() {
-      @newer.history.size == keyboard.windows_after(keys[..at])
-    }
-
-    @newer.press(key)
-  }
+  for key in keys { @newer.press(key) }
 }
 
 pub fn Pair.outlines(self) -> Both<Outline> {

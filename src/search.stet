@@ -38,6 +38,7 @@ pub fn Search.run(self) -> Findings {
     }
   }
 
+  // It refuses every search that could never have a window, and no other.
   claim (fails NoWindows) == not @can_have_a_window()
 
   claim before Pair.after(keys) { keys == @start }
@@ -141,7 +142,6 @@ proof fn only_opening_gives_a_window(search: Search) {
   claim search.can_have_a_window()
     == (keyboard.windows_after(search.start) > 0 or search.keys.has(:open))
 
-  prove keyboard.windows_after(search.start + []) == keyboard.windows_after(search.start)
   prove keyboard.windows_after(search.start + [Keystroke.open]) > 0
   prove every keys: List<Keystroke> {
     if keyboard.windows_after(search.start) == 0 and not keys.has(:open) {
