@@ -60,7 +60,7 @@ fn main() -> u8 {
 
   // Nothing is reported of a search that could never have a window, and it exits with 2.
   claim before report.findings(searched, _, _) { searched.can_have_a_window() }
-  claim if (Search.run failed NoWindows) { result == 2 }
+  claim result == 2 or not (Search.run failed NoWindows)
 
   options = cli.read<Options>("samekeys") catch e { return cli.report(e) }
   extent = Extent { width: options.width, height: options.height }
