@@ -1,7 +1,7 @@
 # Notes
 
 ## Open questions
-- **Should a picture mark the focus on a window whose number fills all of its cells?** It doesn't, which falls short of rule 8. The last two pictures of `play ooh --width 2 --height 1` are both `12`, and only the stars in the trees under them tell the focus. It takes a window that's one line high and exactly as wide as its number. The owner's case `find --after oosoJ --keys k --width 1 --height 2` asks for just such a picture before the last key, with nothing under it, so the case was followed. Drawing `█` in place of that number, or adding a line, would close the gap and change that case's answer.
+None.
 
 ## Rules that must always hold
 1. The windows that I can see cover the screen exactly, with no gaps or overlaps.
@@ -11,7 +11,9 @@
 5. My keys do what they always did, unless the old core had misremembered where I'd been.
 6. A difference that I'm shown is real, and no shorter sequence of the same keys makes one.
 7. I'm never told that nothing differs for a start and keys that could never put a window on the screen.
-8. Whenever a window is open, each picture shows me the focus, or a line under it says which window has it. (The open question has the one exception.)
+8. Whenever a window is open, each picture shows me the focus, or a line under it says which window has it.
+9. A habit's verdict is true: the lead-up that's named is fair and really has that result, and no shorter one does. No habit gets a milder verdict than a fair lead-up within the depth would give it.
+10. A habit's line doesn't depend on what else is in the file.
 
 ## Other rules
 - Where the old core breaks a rule, the new one follows the rule, and the command reports the difference. Everywhere else the old core's behavior is kept.
@@ -20,6 +22,10 @@
 - Differences of one length are listed in the order of `--keys`, which is `osvthjklHJKLx` by default. Sequences that leave both cores in the same state count once.
 - `--after` is compared at its end and not along the way, and its keys don't count toward `--depth`. Spaces between keys are ignored.
 - `find` refuses a search if `--keys` has no `o` and no window is open at the end of any `--after`, whatever `--depth` and `--show` are. It prints nothing, says on standard error how to get a window, and exits with 2. Every other search runs, even at `--depth 0`.
+- `habits` presses each habit after every fair lead-up, and compares only at its end. A lead-up is fair if it ends with the same tree and memory in both cores, even if they parted on the way. `--keys` and `--depth` don't limit a habit's own keys. Of the shortest lead-ups that earn a verdict, the first in the order of `--keys` is named.
+- `habits` refuses, in this order: a file that can't be read or has no habits, the first bad line, a search that `find` would refuse even if a habit opens a window, and a search with no fair lead-up. A command line that can't be parsed, such as `--keys q`, is refused before the file is read.
+- A file of habits that isn't UTF-8 can't be read, and a byte-order mark is ignored. Any Unicode white space counts as a space. Names are compared exactly, so `Close` and `close` are two habits. A `#` only begins a comment at the start of a line.
+- A focused window whose number would fill all of its cells is drawn wholly in `█`, without its number.
 - A group divides its space evenly, and its tab strip takes none. On a small screen a window can get no cells, and isn't drawn. A side is 1 to 65,535 cells, as a terminal's is.
 - Focus can rest on a window with no cells, since the keys mustn't depend on the screen's size. A line directly under the picture then names that window, before any other sentence and in place of none. Two pictures side by side get a line for each core that it's true of, the old one first. An empty screen gets none, and nor does a window that's only too small for its number.
 - A frame lists as its tabs the windows that have cells and share its top left corner. So a tab that holds a split is named by one of its windows, and nested tab groups with the same corner make one list.
