@@ -40,7 +40,7 @@ It exits with 0 if the cores agree, 1 if they differ, 2 for a wrong command line
       old: column(*row(*1 2) 3), remembering 1 2 3
       new: column(*row(1 *2) 3), remembering 2 1 3
 
-A double frame has focus, and tabs are listed in a frame's top edge, as in `1 [2] 3`. A window that's too thin for a frame has `█` around its number if it has focus, so it has no mark if the number fills it. If the focused window has no cells at all, a line under the picture says so, as in "Window 1 has focus, but no cells." In a tree, a star marks the member that its group would return to. "Remembering" lists the windows, taking each group's members from the most recent to the least.
+A double frame has focus, and tabs are listed in a frame's top edge, as in `1 [2] 3`. A window that's too thin for a frame has `█` around its number if it has focus, or in place of a number that would fill it. If the focused window has no cells at all, a line under the picture says so, as in "Window 1 has focus, but no cells." In a tree, a star marks the member that its group would return to. "Remembering" lists the windows, taking each group's members from the most recent to the least.
 
 | Keys | What they do |
 |-|-|

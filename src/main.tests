@@ -248,11 +248,11 @@ test "cores that have closed different windows differ, and neither is broken" wi
 test "play says which window has focus while it has no cells" with scenarios {
   stdout = """
     After key 1, o (open a window):
-      1
+      █
       row(*1)
 
     After key 2, o (open a window):
-      2
+      █
       row(1 *2)
 
     After key 3, h (focus left):
@@ -261,7 +261,7 @@ test "play says which window has focus while it has no cells" with scenarios {
       row(*1 2)
 
     After key 4, x (close the window):
-      2
+      █
       row(*2)
 
     After key 5, x (close the window):
@@ -284,10 +284,10 @@ test "find says so of just the core that it's true of" with scenarios {
       new: column(row(1 *2) *3), remembering 3 2 1
     Before the last key:
       2
-      3
+      █
     After key 6, k (focus up):
       old  new
-      2    2
+      2    █
       3    3
       In the old core, window 1 has focus, but no cells.
       Focus used to be on window 1, and now it's on window 2.
@@ -310,7 +310,7 @@ test "or of both, the old one first" with scenarios {
       old: column(row(*1 2) *3), remembering 3 1 2
       new: column(row(1 *2) *3), remembering 3 2 1
     Before the last key:
-      3
+      █
     After key 6, k (focus up):
       old  new
       3    3
@@ -331,7 +331,7 @@ test "or of the new one alone" with scenarios {
   with_tool(() => {
     searched = run_command("find --after oosoJlkHx --depth 0 --width 1 --height 1")
     expect searched.stdout.lines().last_items(7).first_items(3) == [
-      "  3    3",
+      "  █    3",
       "  In the new core, window 1 has focus, but no cells.",
       "  Focus used to be on window 3, and now it's on window 1.",
     ]

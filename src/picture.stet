@@ -23,6 +23,8 @@ fn pane_line(screen: Screen, pane: Pane, y: Int) -> Text {
   (width, height) = (pane.rect.width, pane.rect.height)
   number = if y == height / 2 { "{pane.window}" } else { "" }
 
+  // The number gives way if it would leave no cell to mark the focus in.
+  if pane.has_focus and height == 1 and width == number.size { return frame.fill.repeat(width) }
   if width < 2 or height < 2 { return centered(number, width, frame.fill) }
   if y == 0 {
     tabs = tab_strip(screen, pane, width - 2)

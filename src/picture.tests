@@ -47,8 +47,17 @@ test "an empty screen, and windows with little or no room" {
   expect draw("", 3, 2) == "···\n···"
   expect draw("otooh", 7, 2) == "╔═2/3═╗\n╚══2══╝"
   expect draw("oo", 6, 1) == "░1░█2█"
-  expect draw("oooo", 2, 1) == "24"
+  expect draw("oooo", 2, 1) == "2█"
   expect draw("o".repeat(11), 11, 1) == "123456789░█"
+}
+
+test "a focused window loses its number only if that would fill it" {
+  expect draw("oo", 2, 1) == "1█"
+  expect draw("ooh", 2, 1) == "█2"
+  expect draw("o".repeat(11), 22, 1).ends_with("9░10██")
+  expect draw("o".repeat(11), 33, 1).ends_with("10░11█")
+  expect draw("o", 2, 1) == "1█"
+  expect draw("o", 1, 2) == "█\n1"
 }
 
 test "every line is as wide as the screen" (keys: List<Keystroke>, width: u8, height: u8) {
@@ -92,7 +101,7 @@ test "a strip lists a window's own tabs, and nothing that isn't a tab" (
   }
 }
 
-test "a picture marks the focus, unless it's unseen or the window's number fills it" (
+test "a picture marks the focus, unless it has no cells" (
   keys: List<Keystroke>,
   width: Cramped,
   height: Cramped,
@@ -105,10 +114,8 @@ test "a picture marks the focus, unless it's unseen or the window's number fills
     is_marked = drawn.contains("╔") or drawn.contains("█")
     if screen.unseen_focus() is some(window) {
       expect window == desktop.focused() and not is_marked
-    } else if screen.panes.first_where(pane => pane.has_focus) is some(focused) {
-      // NOTES.md asks whether this one should be marked too.
-      is_filled = focused.rect.height == 1 and focused.rect.width == "{focused.window}".size
-      expect is_marked == not is_filled
+    } else {
+      expect is_marked == (desktop.focused() is not none)
     }
   }
 }
