@@ -1,12 +1,13 @@
 // What a search learns from each key sequence, and why the few that it tries speak for the rest.
 import ./keyboard { Keystroke }
 
-// Screens aren't compared again for a state that's `repeated`.
+// `find` compares the cores' screens, and a walk through lead-ups compares their trees and
+// memories. Neither compares them again for a state that's `repeated`.
 pub type Verdict = repeated | agreed | differed
 pub data Trial { keys: List<Keystroke>, state: Text, verdict: Verdict }
 
 // Nothing is proved about C, so the search's claims are about any two cores whose state decides
-// whether their screens differ, and which state each key leads to.
+// whether they differ, and which state each key leads to.
 pub spec data Machine {
   start: Text,
   next: SpecMap<(Text, Keystroke), Text>,
@@ -25,14 +26,14 @@ pub spec fn Machine.explains(self, trial: Trial) -> Bool {
     and (trial.verdict is :repeated or (trial.verdict is :differed) == @differing.has(trial.state))
 }
 
-// The screens of this state were compared after `length` keys or fewer.
+// The cores were compared in this state after `length` keys or fewer.
 pub spec fn was_compared(trials: [Trial], state: Text, length: Int) -> Bool {
   any trial in trials {
     trial.state == state and trial.verdict is not :repeated and trial.keys.size <= length
   }
 }
 
-// These keys were tried, and the screens that they lead to were compared, then or earlier.
+// These keys were tried, and the state that they lead to was compared, then or earlier.
 pub spec fn was_tried(trials: [Trial], keys: [Keystroke]) -> Bool {
   any trial in trials {
     trial.keys == keys and was_compared(trials, trial.state, keys.size)
