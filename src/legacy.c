@@ -132,6 +132,14 @@ static OldCore *legacy_OldCore_from_outline(Outline outline) {
   return self;
 }
 
+static Preview legacy_preview(Outline outline, KeystrokeList keys, Extent extent) {
+  OldCore old = {.core = {.root = tree_of(outline)}};
+  legacy_OldCore_press(&old, keys);
+  Preview preview = {.outline = legacy_OldCore_outline(&old), .panes = panes_of(&old.core, extent)};
+  tile_destroy(&old.core);
+  return preview;
+}
+
 static PaneList legacy_arrange(Outline outline, Extent extent) {
   struct tile_core core = {.root = tree_of(outline)};
   PaneList panes = panes_of(&core, extent);

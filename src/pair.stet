@@ -1,7 +1,7 @@
 // Both cores, at one keyboard.
 import ./desktop { Desktop }
 import ./keyboard { Keystroke }
-import ./legacy { OldCore }
+import ./legacy { Legacy, OldCore }
 import ./outline { Outline }
 import ./screen { Extent, Screen }
 
@@ -27,6 +27,19 @@ pub fn Pair.snapshot(self) -> Snapshot { Snapshot { older: @older.outline(), new
 
 // Makes another pair in the same state.
 pub fn Snapshot.fork(self) -> Pair { Pair { older: OldCore.from_outline(@older), newer: @newer } }
+
+// The outlines and screens that a fork would have after these keys, in fewer calls to C.
+pub fn Snapshot.preview(self, keys: [Keystroke], extent: Extent) -> (Both<Outline>, Both<Screen>) {
+  older = Legacy.preview(@older, keys, extent)
+  var newer = copy @newer
+  for key in keys { newer.press(key) }
+  screens = Both {
+    older: Screen.checked(extent, older.panes, older.outline.windows()),
+    newer: newer.screen(extent),
+  }
+
+  (Both { older: older.outline, newer: newer.outline() }, screens)
+}
 
 pub fn Pair.press(edit self, keys: [Keystroke]) {
   claim if (old @newer).history.is_empty() { @newer.history.size == keyboard.windows_after(keys) }

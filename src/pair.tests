@@ -39,3 +39,15 @@ test "pairs with the same state have the same trees and memories" {
     }
   }
 }
+
+test "a preview shows what pressing the keys does" (
+  start: Start,
+  earlier: List<Keystroke>,
+  later: List<Keystroke>,
+  size: Extent,
+) {
+  var pair = Pair.after(keyboard.parse(start.letters) + earlier)
+  previewed = pair.snapshot().preview(later, size)
+  pair.press(later)
+  expect previewed == (pair.outlines(), pair.screens(size))
+}
