@@ -44,10 +44,7 @@ pub fn Search.run(self) -> Findings {
   claim before Pair.after(keys) { keys == @start }
   claim before Pair.screens(_, extent) { extent == @extent }
 
-  proof only_opening_gives_a_window(self)
-  origin = Pair.after(@start).snapshot()
-  if origin.newer.history.is_empty() and not @keys.has(:open) { fail NoWindows {} }
-
+  origin = @origin()
   var seen = Set<Text>(), candidates: List<List<Keystroke>> = [[]], length = 0
   spec var log: [Trial] = []
   loop {
@@ -121,6 +118,16 @@ pub fn Search.run(self) -> Findings {
     candidates = agreeing.flat_map(keys => @keys.map(key => keys + [key]))
     length += 1
   }
+}
+
+// The cores as `start` leaves them.
+pub fn Search.origin(self) -> Snapshot {
+  claim (fails NoWindows) == not @can_have_a_window()
+
+  proof only_opening_gives_a_window(self)
+  origin = Pair.after(@start).snapshot()
+  if origin.newer.history.is_empty() and not @keys.has(:open) { fail NoWindows {} }
+  origin
 }
 
 // Some sequence of the keys, of any length, leaves a window open after the start.
