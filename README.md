@@ -10,9 +10,10 @@ It needs a C compiler to build, and the folder tmp/samekeys.foreign beside it to
     tmp/samekeys find                         # the shortest differences, within 8 keys
     tmp/samekeys find --keys osvthjkl         # with only these keys, there are none
     tmp/samekeys find --after oovoto          # start from a layout of your own
+    tmp/samekeys habits mine.txt              # a verdict on each of your habits
     tmp/samekeys play oosoJk                  # draw the screen after each key
 
-It exits with 0 if the cores agree, 1 if they differ, 2 for a wrong command line, a search that could never have a window or a missing samekeys.foreign, 3 if a core fails the checks below, and 101 if one crashes or the report can't be written. `--depth N` searches further. A search that finds nothing takes several times as much time and memory for each key of depth: 1.5 million states take about 45 seconds and 450 MB.
+It exits with 0 if the cores agree, 1 if they differ, 2 for a wrong command line or file of habits, a search that could never have a window or has no fair lead-up, or a missing samekeys.foreign, 3 if a core fails the checks below, and 101 if one crashes or the report can't be written. `--depth N` searches further. A search that finds nothing takes several times as much time and memory for each key of depth: 1.5 million states take about 45 seconds and 450 MB.
 
     $ tmp/samekeys find --show 1 --width 18 --height 6
     Compared 1,068 states. The shortest difference takes 6 keys.
@@ -48,6 +49,27 @@ A double frame has focus, and tabs are listed in a frame's top edge, as in `1 [2
 | `s` `v` `t` | Split the focused window, so that the next opens beside it, below it or as a tab |
 | `h` `j` `k` `l` | Focus left, down, up or right |
 | `H` `J` `K` `L` | Move the focused window that way |
+
+## Checking your habits
+
+`habits FILE` gives a verdict on each short run of keys that you press in any layout. It takes `find`'s options, with the same defaults. The file has a name, a colon and some keys on each line. Blank lines are skipped, as are those that begin with `#`.
+
+    $ cat mine.txt
+    push down: J k
+    close: x
+    glance: hl
+    $ tmp/samekeys habits mine.txt --depth 6 --show 0
+    push down: differs after o o s o
+    close: parts unseen after o o o s h o
+    glance: same within 6 keys
+
+A lead-up is any `--after`, followed by up to `--depth` of the `--keys`. It's fair if it ends with the same tree and memory in both cores. Each habit is pressed after every fair lead-up, and gets the first of these verdicts that applies, with the shortest lead-up that earns it:
+
+- **differs:** it leaves different screens.
+- **parts unseen:** it leaves different trees or memories, which a later key may show.
+- **same:** it does neither.
+
+The first `--show` habits that differ are then drawn as `find` would draw them. The command exits with 1 if any differs, and with 0 if they only part unseen or stay the same. It prints nothing and exits with 2 if the file can't be read, has no habits or has a bad line (which it names), if `find` would refuse the options, or if no lead-up is fair. Twenty short habits at the default depth take about 9 seconds, or less if some of them differ.
 
 ## Why the cores differ
 

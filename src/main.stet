@@ -1,6 +1,8 @@
 // The command line.
 import cli
 import io
+import ./audit { NoFairLeadUp }
+import ./habit { BadLine, NoHabits }
 import ./keyboard { Keystroke }
 import ./report
 import ./screen { Extent, Flaw }
@@ -14,6 +16,12 @@ import ./search { NoWindows, Search }
 //   h  j  k  l  focus left, down, up, right
 //   H  J  K  L  move the window left, down, up, right
 //
+// A file of habits has a name and some keys on each line, as in "push down: J k". Blank lines and
+// those that begin with # are skipped. Each habit is pressed after every lead-up (--after, and then
+// up to --depth of the --keys) that leaves both cores with the same tree and memory. It "differs"
+// if it ever leaves different screens, or else "parts unseen" if it ever leaves different trees or
+// memories, or else is the "same".
+//
 // Exits with 0 if the cores agree, and 1 if they differ.
 data Options {
   width: Length = 36,  // the screen's width in characters
@@ -22,8 +30,9 @@ data Options {
 }
 
 type Command =
-  | find(Find)        // find the shortest key sequences that end differently
-  | play(keys: Keys)  // draw the screen after each of these keys
+  | find(Find)                    // find the shortest key sequences that end differently
+  | habits(file: cli.File, Find)  // say which of the habits in this file will break
+  | play(keys: Keys)              // draw the screen after each of these keys
 
 data Find {
   depth: Size = 8,  // try sequences of up to N keys
@@ -33,6 +42,15 @@ data Find {
 }
 
 Find is cli.Cli { keys as "--keys KEYS", after as "--after KEYS" }
+
+fn Find.search(self, extent: Extent) -> Search {
+  Search {
+    start: @after?.list else [],
+    keys: @keys?.list else Keystroke.all,
+    depth: @depth,
+    extent,
+  }
+}
 
 type Length = Int where 1 <= it <= screen.max_cells
 
@@ -72,6 +90,13 @@ fn main() -> u8 {
           "no window would ever be open, so add o to --keys or open one with --after",
         )
       )
+      io.Error(reason) => io.report(2, "samekeys: couldn't read the habits: {reason}")
+      NoHabits(_) => io.report(2, "samekeys: the file has no habits")
+      BadLine(line) => io.report(2, "samekeys: line {line.number}: {line.mistake.message}")
+      NoFairLeadUp(_) => io.report(
+        2,
+        "samekeys: no fair lead-up: --after parts the cores, and they stay apart within --depth",
+      )
       Flaw(flaw) => io.report(3, "samekeys: a core is broken: {flaw.message}")
     }
   }
@@ -87,16 +112,17 @@ fn main() -> u8 {
 fn run(command: Command, extent: Extent) -> Bool {
   match command {
     :find(find) => {
-      wanted = Search {
-        start: find.after?.list else [],
-        keys: find.keys?.list else Keystroke.all,
-        depth: find.depth,
-        extent,
-      }
-
+      wanted = find.search(extent)
       found = wanted.run()
       report.findings(wanted, found, find.show)
       not found.shortest.is_empty()
+    }
+    :habits(file, find) => {
+      habits = habit.parse_file(io.read_text(file.path()))
+      wanted = find.search(extent)
+      rulings = audit.judge(wanted, habits)
+      report.habits(wanted, rulings, find.show)
+      rulings.any(ruling => ruling.outcome is :differs)
     }
     :play(keys) => report.play(keys.list, extent)
   }

@@ -1,4 +1,5 @@
 // Prints what some keys do in the two cores, in pictures and in words.
+import ./audit { Ruling }
 import ./keyboard { Keystroke }
 import ./outline { Outline }
 import ./pair { Both, Pair }
@@ -25,19 +26,50 @@ pub fn play(keys: [Keystroke], extent: Extent) -> Bool {
 // Prints what a search found, and draws the first few differences.
 pub fn findings(search: Search, found: Findings, to_draw: Size) {
   compared = "Compared {found.states.with_noun("state", "states")}."
-  start = if search.start.is_empty() { "" } else { " after {keyboard.spell(search.start)}" }
   first = found.shortest.first() else {
-    within = search.depth.with_noun("key", "keys")
-    return Console.print("{compared} Nothing differs within {within}{start}.")
+    within = keys_after(search.depth, search.start)
+    return Console.print("{compared} Nothing differs within {within}.")
   }
 
-  length = (first.size - search.start.size).with_noun("key", "keys")
-  Console.print("{compared} The shortest difference takes {length}{start}.")
+  length = keys_after(first.size - search.start.size, search.start)
+  Console.print("{compared} The shortest difference takes {length}.")
   for at, keys in found.shortest.first_items(to_draw) {
     Console.print("")
     Console.print("Difference {at + 1} of {found.shortest.size}: {keyboard.spell(keys)}")
     explain(keys, search.extent)
   }
+}
+
+// Prints each habit's verdict, and draws the first few that differ.
+pub fn habits(search: Search, rulings: [Ruling], to_draw: Size) {
+  for ruling in rulings {
+    Console.print("{ruling.habit.name}: {verdict(search, ruling)}")
+  }
+
+  differing = rulings.filter(ruling => ruling.outcome is :differs)
+  for ruling in differing.first_items(to_draw) {
+    keys = copy search.start + ruling.lead_up + ruling.habit.keys
+    Console.print("")
+    Console.print("Habit {ruling.habit.name}: {keyboard.spell(keys)}")
+    explain(keys, search.extent)
+  }
+}
+
+fn verdict(search: Search, ruling: Ruling) -> Text {
+  words = ruling.outcome.words
+  if ruling.outcome is :same {
+    return "{words} within {keys_after(search.depth, search.start)}"
+  }
+
+  lead_up = search.start + ruling.lead_up
+  if lead_up.is_empty() { return "{words} from an empty screen" }
+  "{words} after {keyboard.spell(lead_up)}"
+}
+
+// Writes "6 keys", or with a start, "1 key after o o".
+fn keys_after(count: Int, start: [Keystroke]) -> Text {
+  keys = count.with_noun("key", "keys")
+  if start.is_empty() { keys } else { "{keys} after {keyboard.spell(start)}" }
 }
 
 // Shows the key at which the cores parted unseen, and the screens before and after the last key.
