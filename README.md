@@ -94,9 +94,16 @@ These proofs stop at the tree and the history. Passing those to C for their rect
 
 That assumption is only tested, since nothing is proved about C. So is src/pair.stet, which copies the cores, presses their keys and fetches their screens for the search.
 
+**Proved of the verdicts on habits,** if it finishes (`audit.judge`, in the terms of src/truth.stet):
+- Each habit gets one verdict, in order. Whatever the other habits are, the lead-up that's named is within `--keys` and `--depth`, is fair and has that result, and no shorter fair one does. No fair lead-up within the depth gives a worse result.
+- It refuses a search that could never have a window, as `find` does, and otherwise says that no lead-up is fair just when none is.
+
+These assume that the recorded state decides whether a lead-up is fair, what each habit then does, and which state each key leads to. That's only tested, as is src/pair.stet. So are the order of ties, and that a tie doesn't depend on the other habits: the verdicts are compared with pressing each habit alone after every lead-up. Reading the file and printing the verdicts are only tested too.
+
 **Proved of the command:**
 - Once it has compared the cores, it exits with 0 or 1 only if all that it printed was written.
 - It refuses a search, with 2 and no report, just when no sequence of the allowed keys, of any length, would leave a window open after the start. That counts the new core's windows. That the old core agrees is only tested.
+- If `habits` refuses its file or its search, it exits with 2 and no report.
 
 **Proved of an unseen focus** (`Screen.unseen_focus`): the focused window is picked for the line under a picture just when it covers no cell of the screen, and an empty screen has none to pick. Printing that line, and marking a focus that can be seen, are only tested.
 

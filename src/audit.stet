@@ -1,10 +1,13 @@
 // Gives each habit a verdict, by pressing it after every fair lead-up.
+part truth
+
 import ./habit { Habit }
 import ./keyboard { Keystroke }
 import ./lead_up { Walk }
-import ./pair { Snapshot }
+import ./pair { Pair, Snapshot }
 import ./screen { Extent }
-import ./search { Search }
+import ./search { NoWindows, Search }
+import ./trial { Machine, Trial, is_explored, none_is_missed }
 
 // How a habit leaves the two cores.
 pub table Outcome | severity: Int | words: Str {
@@ -22,36 +25,125 @@ pub data NoFairLeadUp {}
 
 // The search's sequences are the lead-ups.
 pub fn judge(search: Search, habits: [Habit]) -> List<Ruling> {
+  claim if succeeds { result.map(ruling => ruling.habit) == habits }
+
+  // Each verdict is true, whatever the other habits are.
+  claim if succeeds {
+    every cores: Machine, effects: Effects {
+      if explains_lead_ups(cores) and explains_habits(effects) {
+        every ruling in result { ruling.is_true(search, cores, effects) }
+      }
+    }
+  }
+
+  // It refuses what `find` does, and otherwise just when no lead-up is fair.
+  claim (fails NoWindows) == not search.can_have_a_window()
+  claim every cores: Machine {
+    if explains_lead_ups(cores) and (succeeds or fails NoFairLeadUp) {
+      succeeds == any keys: List<Keystroke> { is_fair(search, cores, keys) }
+    }
+  }
+
+  claim before Pair.after(keys) { keys == search.start }
+  claim before Snapshot.preview(_, _, extent) { extent == search.extent }
+
   var walk = Walk(search.origin(), search.keys)
   var rulings = habits.map(habit => Ruling { habit }), was_any_fair = false
   loop {
+    invariant walk.alphabet == search.keys and walk.length <= search.depth
+    invariant every tried in walk.log { lead_up.try_lead_up returned (tried) }
+    invariant was_any_fair
+      == any tried in walk.log { tried.verdict is :agreed and tried.keys.size < walk.length }
+
+    invariant rulings.map(ruling => ruling.habit) == habits
+    invariant every effects: Effects {
+      if explains_habits(effects) {
+        every ruling in rulings { ruling.sums_up(walk.log, walk.length - 1, effects) }
+      }
+    }
+
     if walk.latest.any(tried => tried.verdict is :agreed) { was_any_fair = true }
-    for edit ruling in rulings { ruling.revise(walk, search.extent) }
+    revise_all(edit rulings, walk, search.extent)
     if walk.length == search.depth or walk.latest.is_empty() { break }
     if was_any_fair and rulings.all(ruling => ruling.outcome is :differs) { break }
     walk.lengthen()
+  }
+
+  prove every cores: Machine {
+    if explains_lead_ups(cores) {
+      was_any_fair == any keys: List<Keystroke> { is_fair(search, cores, keys) }
+    }
+  } by {
+    fair_ones_are_tried(walk, search, cores)
+  }
+
+  prove every cores: Machine, effects: Effects {
+    if explains_lead_ups(cores) and explains_habits(effects) {
+      every ruling in rulings { ruling.is_true(search, cores, effects) }
+    }
+  } by {
+    prove every ruling in rulings { ruling.is_true(search, cores, effects) } by {
+      trials_are_enough(ruling, walk, search, cores, effects)
+    }
   }
 
   if not was_any_fair { fail NoFairLeadUp {} }
   rulings
 }
 
+fn revise_all(edit rulings: List<Ruling>, walk: Walk, extent: Extent) {
+  claim rulings.size == (old rulings).size
+  claim every at, ruling in rulings { ruling.habit == (old rulings)[at].habit }
+  claim if succeeds {
+    every at, ruling in rulings { ruling.catches_up((old rulings)[at], walk) }
+  }
+
+  for at in 0..rulings.size {
+    invariant rulings[at..] == (old rulings)[at..]
+    invariant every done in 0..at { rulings[done].catches_up((old rulings)[done], walk) }
+
+    rulings[at].revise(walk, extent)
+  }
+}
+
 // Presses the habit after each of the walk's latest lead-ups that's fair.
 fn Ruling.revise(edit self, walk: Walk, extent: Extent) {
-  for lead_up in walk.latest {
-    if @outcome is :differs { return }
-    if lead_up.verdict is not :agreed { continue }
+  claim @habit == old @habit
+  claim if succeeds { @catches_up(old self, walk) }
 
-    outcome = outcome_of(walk.origin, lead_up.keys + copy @habit.keys, extent)
+  for at, tried in walk.latest {
+    invariant every effects: Effects {
+      if explains_habits(effects) and (old self).sums_up(walk.log, walk.length - 1, effects) {
+        @sums_up(walk.log, walk.length - 1, effects)
+          and every done in walk.latest[..at] { @outranks(done, effects) }
+      }
+    }
+
+    if @outcome is :differs { return }
+    if tried.verdict is not :agreed { continue }
+
+    outcome = try_habit(walk.origin, tried, @habit.keys, extent)
     if outcome.severity > @outcome.severity {
       @outcome = outcome
-      @lead_up = lead_up.keys
+      @lead_up = tried.keys
     }
   }
 }
 
-fn outcome_of(origin: Snapshot, keys: [Keystroke], extent: Extent) -> Outcome {
-  (outlines, screens) = origin.preview(keys, extent)
+fn try_habit(origin: Snapshot, tried: Trial, keys: [Keystroke], extent: Extent) -> Outcome {
+  // The outcome is what the cores showed once the lead-up and the whole habit had been pressed.
+  claim before Snapshot.preview(_, pressed, size) {
+    pressed == tried.keys + keys and size == extent
+  }
+
+  claim if succeeds {
+    any Snapshot.preview returned (trees, shown) {
+      (result is :differs) == (shown.older != shown.newer)
+        and (result is :same) == (shown.older == shown.newer and trees.older == trees.newer)
+    }
+  }
+
+  (outlines, screens) = origin.preview(tried.keys + keys, extent)
   if screens.differ() { return :differs }
   if outlines.differ() { :parts_unseen } else { :same }
 }

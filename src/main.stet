@@ -80,6 +80,14 @@ fn main() -> u8 {
   claim before report.findings(searched, _, _) { searched.can_have_a_window() }
   claim result == 2 or not (Search.run failed NoWindows)
 
+  // The same goes for habits, and for each other reason that they're refused.
+  claim before report.habits(searched, _, _) { searched.can_have_a_window() }
+  claim (result == 2 and report.habits never called)
+    or not (io.read_text failed _
+      or habit.parse_file failed _
+      or audit.judge failed NoWindows
+      or audit.judge failed NoFairLeadUp)
+
   options = cli.read<Options>("samekeys") catch e { return cli.report(e) }
   extent = Extent { width: options.width, height: options.height }
   have_differed = run(options.command, extent) catch e {

@@ -159,7 +159,7 @@ proof fn only_opening_gives_a_window(search: Search) {
   }
 }
 
-spec fn Search.allows(self, keys: [Keystroke]) -> Bool {
+pub spec fn Search.allows(self, keys: [Keystroke]) -> Bool {
   keys.size <= @depth and every key in keys { @keys.has(key) }
 }
 
