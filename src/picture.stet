@@ -19,6 +19,11 @@ pub fn line(screen: Screen, y: Int) -> Text {
 }
 
 fn pane_line(screen: Screen, pane: Pane, y: Int) -> Text {
+  // However small a focused window is, its top right cell marks it.
+  claim if pane.has_focus and pane.has_cells() and y == 0 {
+    result.ends_with("╗") or result.ends_with("█")
+  }
+
   frame = if pane.has_focus { Frame.focused } else { Frame.plain }
   (width, height) = (pane.rect.width, pane.rect.height)
   number = if y == height / 2 { "{pane.window}" } else { "" }
