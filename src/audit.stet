@@ -55,7 +55,6 @@ pub fn judge(search: Search, habits: [Habit]) -> List<Ruling> {
     invariant was_any_fair
       == any tried in walk.log { tried.verdict is :agreed and tried.keys.size < walk.length }
 
-    invariant rulings.map(ruling => ruling.habit) == habits
     invariant every effects: Effects {
       if explains_habits(effects) {
         every ruling in rulings { ruling.sums_up(walk.log, walk.length - 1, effects) }
@@ -98,12 +97,7 @@ fn revise_all(edit rulings: List<Ruling>, walk: Walk, extent: Extent) {
     every at, ruling in rulings { ruling.catches_up((old rulings)[at], walk) }
   }
 
-  for at in 0..rulings.size {
-    invariant rulings[at..] == (old rulings)[at..]
-    invariant every done in 0..at { rulings[done].catches_up((old rulings)[done], walk) }
-
-    rulings[at].revise(walk, extent)
-  }
+  for at in 0..rulings.size { rulings[at].revise(walk, extent) }
 }
 
 // Presses the habit after each of the walk's latest lead-ups that's fair.

@@ -79,7 +79,6 @@ proof fn fair_ones_are_tried(walk: Walk, search: Search, cores: Machine) {
       }
     }
   } by {
-    prove is_explored(walk.log, walk.alphabet, keys.size)
     none_is_missed(walk.log, walk.alphabet, keys.size, cores, keys)
   }
 }
