@@ -7,7 +7,7 @@ import ./lead_up { Walk }
 import ./pair { Pair, Snapshot }
 import ./screen { Extent }
 import ./search { NoWindows, Search }
-import ./trial { Machine, Trial, is_explored, none_is_missed }
+import ./trial { Machine, Trial, none_is_missed }
 
 // How a habit leaves the two cores.
 pub table Outcome | severity: Int | words: Str {
