@@ -14,6 +14,9 @@ None.
 8. Whenever a window is open, each picture shows me the focus, or a line under it says which window has it.
 9. A habit's verdict is true: the lead-up that's named is fair and really has that result, and no shorter one does. No habit gets a milder verdict than a fair lead-up within the depth would give it.
 10. A habit's line doesn't depend on what else is in the file.
+11. With `--ascii`, a report has only ASCII characters, apart from the names of my habits.
+12. A picture is the same size with and without `--ascii`, and each window is in the same place. The option changes no verdict, count, sequence of keys, tree or exit code.
+13. Nothing that `--ascii` draws or says appears in a report without it.
 
 ## Other rules
 - Where the old core breaks a rule, the new one follows the rule, and the command reports the difference. Everywhere else the old core's behavior is kept.
@@ -25,7 +28,8 @@ None.
 - `habits` presses each habit after every fair lead-up, and compares only at its end. A lead-up is fair if it ends with the same tree and memory in both cores, even if they parted on the way. `--keys` and `--depth` don't limit a habit's own keys. Of the shortest lead-ups that earn a verdict, the first in the order of `--keys` is named.
 - `habits` refuses, in this order: a file that can't be read or has no habits, the first bad line, a search that `find` would refuse even if a habit opens a window, and a search with no fair lead-up. A command line that can't be parsed, such as `--keys q`, is refused before the file is read.
 - A file of habits that isn't UTF-8 can't be read, and a byte-order mark is ignored. Any Unicode white space counts as a space. Names are compared exactly, so `Close` and `close` are two habits. A `#` only begins a comment at the start of a line.
-- A focused window whose number would fill all of its cells is drawn wholly in `█`, without its number.
+- Without `--ascii`, a focused window whose number would fill all of its cells is drawn wholly in `█`, without its number.
+- With `--ascii`, a focused window that has no room for both its star and its number gets the star alone. A frame that's two cells wide has room for neither, and stays whole. To keep rule 8, a line then says "Window 2 has focus, but no room for a star.", placed like the one for a window with no cells.
 - A group divides its space evenly, and its tab strip takes none. On a small screen a window can get no cells, and isn't drawn. A side is 1 to 65,535 cells, as a terminal's is.
 - Focus can rest on a window with no cells, since the keys mustn't depend on the screen's size. A line directly under the picture then names that window, before any other sentence and in place of none. Two pictures side by side get a line for each core that it's true of, the old one first. An empty screen gets none, and nor does a window that's only too small for its number.
 - A frame lists as its tabs the windows that have cells and share its top left corner. So a tab that holds a split is named by one of its windows, and nested tab groups with the same corner make one list.
