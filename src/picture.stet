@@ -2,42 +2,70 @@
 // picture is never all in memory.
 import ./screen { Pane, Screen }
 
+// `empty` fills a screen that has no windows.
+pub table Style | empty: Str {
+  unicode       | "·"
+  ascii         | "."
+}
+
 // `fill` is for a window that's too thin to have a frame.
 table Frame | top: (Str, Str) | bottom: (Str, Str) | across: Str | side: Str | fill: Str {
   plain     | ("┌", "┐")      | ("└", "┘")         | "─"         | "│"       | "░"
   focused   | ("╔", "╗")      | ("╚", "╝")         | "═"         | "║"       | "█"
+  ascii     | ("+", "+")      | ("+", "+")         | "-"         | "|"       | ":"
 }
 
-pub fn line(screen: Screen, y: Int) -> Text {
-  if screen.panes.is_empty() { return "·".repeat(screen.extent.width) }
+table frame_for(style: Style, has_focus: Bool) -> Frame {
+  :unicode | false => :plain
+  :unicode | true  => :focused
+  :ascii   | _     => :ascii
+}
+
+pub fn line(screen: Screen, y: Int, style: Style) -> Text {
+  if screen.panes.is_empty() { return style.empty.repeat(screen.extent.width) }
 
   crossed = screen.panes.filter(pane => pane.covers(pane.rect.x, y))
   crossed
     .sorted_by(pane => pane.rect.x)
-    .map(pane => pane_line(screen, pane, y - pane.rect.y))
+    .map(pane => pane_line(screen, pane, y - pane.rect.y, style))
     .join("")
 }
 
-fn pane_line(screen: Screen, pane: Pane, y: Int) -> Text {
+fn pane_line(screen: Screen, pane: Pane, y: Int, style: Style) -> Text {
   // However small a focused window is, its top right cell marks it.
-  claim if pane.has_focus and pane.has_cells() and y == 0 {
+  claim if style == :unicode and pane.has_focus and pane.has_cells() and y == 0 {
     result.ends_with("╗") or result.ends_with("█")
   }
 
-  frame = if pane.has_focus { Frame.focused } else { Frame.plain }
+  frame = frame_for(style, pane.has_focus)
   (width, height) = (pane.rect.width, pane.rect.height)
-  number = if y == height / 2 { "{pane.window}" } else { "" }
+  label = if y == height / 2 { label_of(pane, style) } else { "" }
 
-  // The number gives way if it would leave no cell to mark the focus in.
-  if pane.has_focus and height == 1 and width == number.size { return frame.fill.repeat(width) }
-  if width < 2 or height < 2 { return centered(number, width, frame.fill) }
+  if not has_frame(pane) { return centered(label, width, frame.fill) }
   if y == 0 {
     tabs = tab_strip(screen, pane, width - 2)
     "{frame.top.0}{centered(tabs, width - 2, frame.across)}{frame.top.1}"
   } else if y == height - 1 {
-    "{frame.bottom.0}{centered(number, width - 2, frame.across)}{frame.bottom.1}"
+    "{frame.bottom.0}{centered(label, width - 2, frame.across)}{frame.bottom.1}"
   } else {
-    "{frame.side}{centered(number, width - 2, " ")}{frame.side}"
+    "{frame.side}{centered(label, width - 2, " ")}{frame.side}"
+  }
+}
+
+fn has_frame(pane: Pane) -> Bool { pane.rect.width >= 2 and pane.rect.height >= 2 }
+
+fn label_room(pane: Pane) -> Int {
+  if has_frame(pane) { pane.rect.width - 2 } else { pane.rect.width }
+}
+
+// The number gives way if it would leave no cell to mark the focus in.
+fn label_of(pane: Pane, style: Style) -> Text {
+  number = "{pane.window}"
+  if not pane.has_focus { return number }
+
+  match style {
+    :unicode => if pane.rect.height == 1 and pane.rect.width == number.size { "" } else { number }
+    :ascii => if number.size < label_room(pane) { "*{number}" } else { "*" }
   }
 }
 

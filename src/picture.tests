@@ -4,15 +4,15 @@ import ./outline { Window }
 import ./screen { Cells, Extent }
 import ./tree { Node }
 
-fn lines_after(keys: [Keystroke], width: Cells, height: Cells) -> List<Text> {
+fn lines_after(keys: [Keystroke], width: Cells, height: Cells, style: Style) -> List<Text> {
   var desktop = Desktop()
   for key in keys { desktop.press(key) }
   screen = desktop.screen(Extent { width, height })
-  List.filled_by(height, y => line(screen, y))
+  List.filled_by(height, y => line(screen, y, style))
 }
 
-fn draw(letters: Str, width: Cells, height: Cells) -> Text {
-  lines_after(keyboard.parse(letters), width, height).join("\n")
+fn draw(letters: Str, width: Cells, height: Cells, style: Style = :unicode) -> Text {
+  lines_after(keyboard.parse(letters), width, height, style).join("\n")
 }
 
 test "the focused window has a double frame, and tabs are listed in order" {
@@ -61,7 +61,7 @@ test "a focused window loses its number only if that would fill it" {
 }
 
 test "every line is as wide as the screen" (keys: List<Keystroke>, width: u8, height: u8) {
-  lines = lines_after(keyboard.parse("oovoto") + keys, width, height)
+  lines = lines_after(keyboard.parse("oovoto") + keys, width, height, each(Style.all))
   expect lines.all(text => text.char_count() == width)
 }
 
@@ -110,12 +110,75 @@ test "a picture marks the focus, unless it has no cells" (
   for key in keyboard.parse(each("oovoto", "otoh vooo l sooo", "oooooooooo")) + keys {
     desktop.press(key)
     screen = desktop.screen(Extent { width, height })
-    drawn = List.filled_by(height, y => line(screen, y)).join("\n")
+    drawn = List.filled_by(height, y => line(screen, y, :unicode)).join("\n")
     is_marked = drawn.contains("╔") or drawn.contains("█")
     if screen.unseen_focus() is some(window) {
       expect window == desktop.focused() and not is_marked
     } else {
       expect is_marked == (desktop.focused() is not none)
+    }
+  }
+}
+
+test "in ASCII every frame is alike, and a star marks the focus but not its tab" {
+  expect draw("oovotooh", 26, 6, :ascii) == """
+    +-----------++-----------+
+    |           ||     2     |
+    |           |+-----------+
+    |     1     |+- 3 [4] 5 -+
+    |           ||    *4     |
+    +-----------++-----------+
+    """
+}
+
+test "an empty screen and thin windows in ASCII" {
+  expect draw("", 3, 2, :ascii) == "...\n..."
+  expect draw("oo", 13, 1, :ascii) == "::1:::::*2:::"
+}
+
+test "the number gives way to the star, and the frame doesn't" {
+  expect draw("oo", 4, 1, :ascii) == "1:*2"
+  expect draw("oo", 2, 1, :ascii) == "1*"
+  expect draw("oo", 2, 3, :ascii) == "::\n1*\n::"
+  expect draw("oo", 8, 2, :ascii) == "+--++--+\n+1-++*2+"
+  expect draw("oo", 6, 3, :ascii) == "+-++-+\n|1||*|\n+-++-+"
+  expect draw("oo", 4, 3, :ascii) == "++++\n||||\n++++"
+  expect draw("o".repeat(11), 33, 1, :ascii).ends_with("10:*11")
+  expect draw("o".repeat(11), 22, 1, :ascii).ends_with("9:10*:")
+  expect draw("o".repeat(11), 11, 1, :ascii) == "123456789:*"
+  expect draw("o".repeat(11), 44, 3, :ascii).lines()[1].ends_with("|10||* |")
+}
+
+table in_ascii(cell: Char) -> Char {
+  '┌' or '┐' or '└' or '┘' or '╔' or '╗' or '╚' or '╝' => '+'
+  '─' or '═' => '-'
+  '│' or '║' => '|'
+  '░' or '█' => ':'
+  '·'        => '.'
+  else       => cell
+}
+
+test "the styles match cell for cell, but for the focused window's label" (
+  keys: List<Keystroke>,
+  width: Cramped,
+  height: Cramped,
+) {
+  var desktop = Desktop()
+  extent = Extent { width: width * each(1, 5), height }
+  for key in keyboard.parse(each("", "oovoto", "oooooooooo")) + keys {
+    desktop.press(key)
+    screen = desktop.screen(extent)
+    for y in 0..height {
+      drawn = line(screen, y, :ascii).char_list()
+      wanted = line(screen, y, :unicode).char_list().map(in_ascii)
+      expect drawn.size == wanted.size
+      for x, cell in drawn {
+        if cell == wanted[x] { continue }
+        pane = screen.panes.first_where(pane => pane.covers(x, y)) else panic("a stray cell")
+        expect pane.has_focus and y == pane.rect.y + pane.rect.height / 2
+        expect wanted[x] is not '+' | '|'
+        expect cell is '*' | '0'..='9' | ' ' | '-' | ':'
+      }
     }
   }
 }

@@ -103,7 +103,10 @@ fn key_name(keys: [Keystroke], at: Int) -> Text {
 fn print_screens(screens: Both<Screen>) {
   extent = screens.older.extent
   if not screens.differ() {
-    for y in 0..extent.height { Console.print("  {picture.line(screens.newer, y)}") }
+    for y in 0..extent.height {
+      Console.print("  {picture.line(screens.newer, y, :unicode)}")
+    }
+
     if screens.newer.unseen_focus() is some(window) {
       Console.print("  Window {window} has focus, but no cells.")
     }
@@ -113,7 +116,9 @@ fn print_screens(screens: Both<Screen>) {
 
   Console.print("  {"old".pad_end(extent.width + 4)}new")
   for y in 0..extent.height {
-    Console.print("  {picture.line(screens.older, y)}    {picture.line(screens.newer, y)}")
+    Console.print(
+      "  {picture.line(screens.older, y, :unicode)}    {picture.line(screens.newer, y, :unicode)}"
+    )
   }
 
   print_unseen_focus("old", screens.older)
