@@ -1,5 +1,6 @@
 // Draws a screen with one character for each cell. It goes a line at a time, so that a large
 // picture is never all in memory.
+import ./outline { Window }
 import ./screen { Pane, Screen }
 
 // `empty` fills a screen that has no windows.
@@ -29,6 +30,22 @@ pub fn line(screen: Screen, y: Int, style: Style) -> Text {
     .sorted_by(pane => pane.rect.x)
     .map(pane => pane_line(screen, pane, y - pane.rect.y, style))
     .join("")
+}
+
+pub table Lack | words: Str {
+  cells        | "no cells"
+  room         | "no room for a star"
+}
+
+pub data Unmarked { window: Window, lack: Lack }
+
+// The focused window, if its picture can't mark it.
+pub fn unmarked_focus(screen: Screen, style: Style) -> Unmarked? {
+  if screen.unseen_focus() is some(window) { return Unmarked { window, lack: :cells } }
+
+  focused = try screen.panes.first_where(pane => pane.has_focus)
+  if style == :unicode or label_room(focused) > 0 { return none }
+  Unmarked { window: focused.window, lack: :room }
 }
 
 fn pane_line(screen: Screen, pane: Pane, y: Int, style: Style) -> Text {

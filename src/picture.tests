@@ -182,3 +182,37 @@ test "the styles match cell for cell, but for the focused window's label" (
     }
   }
 }
+
+fn unmarked_after(letters: Str, width: Cells, style: Style) -> Unmarked? {
+  var desktop = Desktop()
+  for key in keyboard.parse(letters) { desktop.press(key) }
+  unmarked_focus(desktop.screen(Extent { width, height: 3 }), style)
+}
+
+test unmarked_after {
+  "", 2, :ascii      => none
+  "o", 1, :ascii     => none
+  "o", 2, :ascii     => Unmarked { window: 1, lack: :room }
+  "o", 3, :ascii     => none
+  "o", 2, :unicode   => none
+  "ooh", 1, :ascii   => Unmarked { window: 1, lack: :cells }
+  "ooh", 1, :unicode => Unmarked { window: 1, lack: :cells }
+}
+
+test "an ASCII picture has one star, or else its focus is named" (
+  keys: List<Keystroke>,
+  width: Cramped,
+  height: Cramped,
+) {
+  var desktop = Desktop()
+  for key in keyboard.parse(each("oovoto", "otoh vooo l sooo", "oooooooooo")) + keys {
+    desktop.press(key)
+    screen = desktop.screen(Extent { width, height })
+    stars = List.filled_by(height, y => line(screen, y, :ascii).count("*")).sum()
+    if unmarked_focus(screen, :ascii) is some(unmarked) {
+      expect unmarked.window == desktop.focused() and stars == 0
+    } else {
+      expect stars == if desktop.focused() is none { 0 } else { 1 }
+    }
+  }
+}

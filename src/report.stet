@@ -3,7 +3,7 @@ import ./audit { Ruling }
 import ./keyboard { Keystroke }
 import ./outline { Outline }
 import ./pair { Both, Pair }
-import ./picture
+import ./picture { Unmarked }
 import ./screen { Extent, Pane, Screen }
 import ./search { Findings, Search }
 
@@ -107,8 +107,8 @@ fn print_screens(screens: Both<Screen>) {
       Console.print("  {picture.line(screens.newer, y, :unicode)}")
     }
 
-    if screens.newer.unseen_focus() is some(window) {
-      Console.print("  Window {window} has focus, but no cells.")
+    if picture.unmarked_focus(screens.newer, :unicode) is some(unmarked) {
+      Console.print("  Window {unmarked.window} has focus, but {unmarked.lack.words}.")
     }
 
     return
@@ -121,14 +121,14 @@ fn print_screens(screens: Both<Screen>) {
     )
   }
 
-  print_unseen_focus("old", screens.older)
-  print_unseen_focus("new", screens.newer)
+  print_unmarked_focus("old", screens.older)
+  print_unmarked_focus("new", screens.newer)
   for sentence in contrasts(screens) { Console.print("  {sentence}") }
 }
 
-fn print_unseen_focus(core: Str, screen: Screen) {
-  window = screen.unseen_focus() else return
-  Console.print("  In the {core} core, window {window} has focus, but no cells.")
+fn print_unmarked_focus(core: Str, screen: Screen) {
+  Unmarked { window, lack } = picture.unmarked_focus(screen, :unicode) else return
+  Console.print("  In the {core} core, window {window} has focus, but {lack.words}.")
 }
 
 fn print_outlines(outlines: Both<Outline>) {
