@@ -12,6 +12,7 @@ It needs a C compiler to build, and the folder tmp/samekeys.foreign beside it to
     tmp/samekeys find --after oovoto          # start from a layout of your own
     tmp/samekeys habits mine.txt              # a verdict on each of your habits
     tmp/samekeys play oosoJk                  # draw the screen after each key
+    tmp/samekeys find --ascii                 # pictures that you can paste anywhere
 
 It exits with 0 if the cores agree, 1 if they differ, 2 for a wrong command line or file of habits, a search that could never have a window or has no fair lead-up, or a missing samekeys.foreign, 3 if a core fails the checks below, and 101 if one crashes or the report can't be written. `--depth N` searches further. A search that finds nothing takes several times as much time and memory for each key of depth: 1.5 million states take about 45 seconds and 450 MB.
 
@@ -49,6 +50,19 @@ A double frame has focus, and tabs are listed in a frame's top edge, as in `1 [2
 | `s` `v` `t` | Split the focused window, so that the next opens beside it, below it or as a tab |
 | `h` `j` `k` `l` | Focus left, down, up or right |
 | `H` `J` `K` `L` | Move the focused window that way |
+
+## Pictures in ASCII
+
+`find`, `habits` and `play` all take `--ascii`, wherever `--width` may go. The report then has only ASCII characters, apart from the names of your habits, so it survives mail, bug trackers and serial consoles. Each picture keeps its size and each window its place, and no verdict, count, sequence of keys, tree or exit code changes.
+
+    +-------++-------+
+    |       ||   2   |
+    |       |+-------+
+    |   1   |+-------+
+    |       ||  *3   |
+    +-------++-------+
+
+The focused window has a star before its number, or just the star if both won't fit. A frame that's two cells wide has room for neither, so a line under the picture says "Window 3 has focus, but no room for a star." A window that's too thin for a frame is filled with `:`, and an empty screen with `.`. Tabs are listed as usual, with no star.
 
 ## Checking your habits
 

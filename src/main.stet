@@ -4,6 +4,7 @@ import io
 import ./audit { NoFairLeadUp }
 import ./habit { BadLine, NoHabits }
 import ./keyboard { Keystroke }
+import ./picture { Style }
 import ./report
 import ./screen { Extent, Flaw }
 import ./search { NoWindows, Search }
@@ -26,6 +27,7 @@ import ./search { NoWindows, Search }
 data Options {
   width: Length = 36,  // the screen's width in characters
   height: Length = 9,  // the screen's height in lines
+  ascii: Bool,         // draw pictures in plain ASCII, with a star on the focused window
   command: Command,
 }
 
@@ -77,11 +79,11 @@ fn main() -> u8 {
     or after Console.print returned _ { Stdout.flush returned :done }
 
   // Nothing is reported of a search that could never have a window, and it exits with 2.
-  claim before report.findings(searched, _, _) { searched.can_have_a_window() }
+  claim before report.findings(searched, _, _, _) { searched.can_have_a_window() }
   claim result == 2 or not (Search.run failed NoWindows)
 
   // The same goes for habits, and for each other reason that they're refused.
-  claim before report.habits(searched, _, _) { searched.can_have_a_window() }
+  claim before report.habits(searched, _, _, _) { searched.can_have_a_window() }
   claim (result == 2 and report.habits never called)
     or not (io.read_text failed _
       or habit.parse_file failed _
@@ -90,7 +92,8 @@ fn main() -> u8 {
 
   options = cli.read<Options>("samekeys") catch e { return cli.report(e) }
   extent = Extent { width: options.width, height: options.height }
-  have_differed = run(options.command, extent) catch e {
+  style = if options.ascii { Style.ascii } else { Style.unicode }
+  have_differed = run(options.command, extent, style) catch e {
     return match e {
       NoWindows(_) => cli.report(
         cli.invalid(
@@ -117,21 +120,21 @@ fn main() -> u8 {
   if have_differed { 1 } else { 0 }
 }
 
-fn run(command: Command, extent: Extent) -> Bool {
+fn run(command: Command, extent: Extent, style: Style) -> Bool {
   match command {
     :find(find) => {
       wanted = find.search(extent)
       found = wanted.run()
-      report.findings(wanted, found, find.show)
+      report.findings(wanted, found, find.show, style)
       not found.shortest.is_empty()
     }
     :habits(file, find) => {
       habits = habit.parse_file(io.read_text(file.path()))
       wanted = find.search(extent)
       rulings = audit.judge(wanted, habits)
-      report.habits(wanted, rulings, find.show)
+      report.habits(wanted, rulings, find.show, style)
       rulings.any(ruling => ruling.outcome is :differs)
     }
-    :play(keys) => report.play(keys.list, extent)
+    :play(keys) => report.play(keys.list, extent, style)
   }
 }

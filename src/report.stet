@@ -3,19 +3,19 @@ import ./audit { Ruling }
 import ./keyboard { Keystroke }
 import ./outline { Outline }
 import ./pair { Both, Pair }
-import ./picture { Unmarked }
+import ./picture { Style, Unmarked }
 import ./screen { Extent, Pane, Screen }
 import ./search { Findings, Search }
 
 // Draws the screen after each key. Returns whether the cores ever differed.
-pub fn play(keys: [Keystroke], extent: Extent) -> Bool {
+pub fn play(keys: [Keystroke], extent: Extent, style: Style) -> Bool {
   var cores = Pair.after([]), have_differed = false
   for at, key in keys {
     cores.press([key])
     screens = cores.screens(extent)
     if at > 0 { Console.print("") }
     Console.print("After {key_name(keys, at)}:")
-    print_screens(screens)
+    print_screens(screens, style)
     print_outlines(cores.outlines())
     if screens.differ() { have_differed = true }
   }
@@ -24,7 +24,7 @@ pub fn play(keys: [Keystroke], extent: Extent) -> Bool {
 }
 
 // Prints what a search found, and draws the first few differences.
-pub fn findings(search: Search, found: Findings, to_draw: Size) {
+pub fn findings(search: Search, found: Findings, to_draw: Size, style: Style) {
   compared = "Compared {found.states.with_noun("state", "states")}."
   first = found.shortest.first() else {
     within = keys_after(search.depth, search.start)
@@ -36,12 +36,12 @@ pub fn findings(search: Search, found: Findings, to_draw: Size) {
   for at, keys in found.shortest.first_items(to_draw) {
     Console.print("")
     Console.print("Difference {at + 1} of {found.shortest.size}: {keyboard.spell(keys)}")
-    explain(keys, search.extent)
+    explain(keys, search.extent, style)
   }
 }
 
 // Prints each habit's verdict, and draws the first few that differ.
-pub fn habits(search: Search, rulings: [Ruling], to_draw: Size) {
+pub fn habits(search: Search, rulings: [Ruling], to_draw: Size, style: Style) {
   for ruling in rulings {
     Console.print("{ruling.habit.name}: {verdict(search, ruling)}")
   }
@@ -51,7 +51,7 @@ pub fn habits(search: Search, rulings: [Ruling], to_draw: Size) {
     keys = copy search.start + ruling.lead_up + ruling.habit.keys
     Console.print("")
     Console.print("Habit {ruling.habit.name}: {keyboard.spell(keys)}")
-    explain(keys, search.extent)
+    explain(keys, search.extent, style)
   }
 }
 
@@ -73,7 +73,7 @@ fn keys_after(count: Int, start: [Keystroke]) -> Text {
 }
 
 // Shows the key at which the cores parted unseen, and the screens before and after the last key.
-fn explain(keys: [Keystroke], extent: Extent) {
+fn explain(keys: [Keystroke], extent: Extent, style: Style) {
   last = keys.size - 1
   var cores = Pair.after([]), parting: (Int, Both<Outline>)? = none
   for at, key in keys[..last] {
@@ -88,10 +88,10 @@ fn explain(keys: [Keystroke], extent: Extent) {
   }
 
   Console.print("Before the last key:")
-  print_screens(cores.screens(extent))
+  print_screens(cores.screens(extent), style)
   cores.press([keys[last]])
   Console.print("After {key_name(keys, last)}:")
-  print_screens(cores.screens(extent))
+  print_screens(cores.screens(extent), style)
   print_outlines(cores.outlines())
 }
 
@@ -100,14 +100,12 @@ fn key_name(keys: [Keystroke], at: Int) -> Text {
 }
 
 // Draws one picture if the screens are the same, and otherwise two, side by side.
-fn print_screens(screens: Both<Screen>) {
+fn print_screens(screens: Both<Screen>, style: Style) {
   extent = screens.older.extent
   if not screens.differ() {
-    for y in 0..extent.height {
-      Console.print("  {picture.line(screens.newer, y, :unicode)}")
-    }
+    for y in 0..extent.height { Console.print("  {picture.line(screens.newer, y, style)}") }
 
-    if picture.unmarked_focus(screens.newer, :unicode) is some(unmarked) {
+    if picture.unmarked_focus(screens.newer, style) is some(unmarked) {
       Console.print("  Window {unmarked.window} has focus, but {unmarked.lack.words}.")
     }
 
@@ -117,17 +115,17 @@ fn print_screens(screens: Both<Screen>) {
   Console.print("  {"old".pad_end(extent.width + 4)}new")
   for y in 0..extent.height {
     Console.print(
-      "  {picture.line(screens.older, y, :unicode)}    {picture.line(screens.newer, y, :unicode)}"
+      "  {picture.line(screens.older, y, style)}    {picture.line(screens.newer, y, style)}"
     )
   }
 
-  print_unmarked_focus("old", screens.older)
-  print_unmarked_focus("new", screens.newer)
+  print_unmarked_focus("old", screens.older, style)
+  print_unmarked_focus("new", screens.newer, style)
   for sentence in contrasts(screens) { Console.print("  {sentence}") }
 }
 
-fn print_unmarked_focus(core: Str, screen: Screen) {
-  Unmarked { window, lack } = picture.unmarked_focus(screen, :unicode) else return
+fn print_unmarked_focus(core: Str, screen: Screen, style: Style) {
+  Unmarked { window, lack } = picture.unmarked_focus(screen, style) else return
   Console.print("  In the {core} core, window {window} has focus, but {lack.words}.")
 }
 

@@ -25,6 +25,8 @@ check 2 'must be letters' play oq
 check 2 'no window would ever be open' find --keys ''
 check 0 usage --help
 check 0 'habits FILE' --help
+check 0 --ascii --help
+check 0 '::1:::::*2:::' play oo --ascii --width 13 --height 1
 
 printf 'push down: J k\n' > breaks.txt
 printf 'glance: hl\n' > keeps.txt
