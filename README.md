@@ -119,7 +119,14 @@ These assume that the recorded state decides whether a lead-up is fair, what eac
 - It refuses a search, with 2 and no report, just when no sequence of the allowed keys, of any length, would leave a window open after the start. That counts the new core's windows. That the old core agrees is only tested.
 - If `habits` refuses its file or its search, it exits with 2 and no report.
 
-**Proved of the focus in a picture** (`Screen.unseen_focus` and `picture.pane_line`): the focused window is picked for the line under a picture just when it covers no cell of the screen, and an empty screen has none to pick. A focused window that has any cells is drawn with `╗` or `█` at its top right. Joining the windows into a picture, and printing it and that line, are only tested.
+**Proved of a picture** (`Screen.unseen_focus` and src/picture.stet):
+- The focused window is picked for the line that says "no cells" just when it covers no cell of the screen, and an empty screen has none to pick.
+- Without `--ascii`, a focused window that has any cells is drawn with `╗` or `█` at its top right, and no window gets a star or a line about one.
+- With `--ascii`, a focused window that has any cells gets a star on its number's line, unless its frame is two cells wide, and just then it's picked for the line that says so. No other window gets a star.
+- With `--ascii`, a picture has only ASCII characters.
+- Each line of a window is as wide as the window, with or without `--ascii`.
+
+Putting the windows in their places in a picture, and printing it and the line under it, are only tested. So is that `--ascii` leaves the rest of a report as it was, and that the rest is ASCII.
 
 **Checked on every screen** that either core gives: each open window is laid out once, even behind a tab, and no other is. If any are open, the visible ones cover the screen exactly, with no gaps or overlaps, and exactly one window has focus. That one isn't behind a tab, though a crowded screen can leave it no cells. It's proved that a screen passes the check if and only if it keeps those rules, and that the new core's screens have its own windows and focus. The old core's open windows are taken from its own tree.
 

@@ -23,6 +23,8 @@ table frame_for(style: Style, has_focus: Bool) -> Frame {
 }
 
 pub fn line(screen: Screen, y: Int, style: Style) -> Text {
+  claim if style == :ascii { result.bytes.is_ascii() }
+
   if screen.panes.is_empty() { return style.empty.repeat(screen.extent.width) }
 
   crossed = screen.panes.filter(pane => pane.covers(pane.rect.x, y))
@@ -41,11 +43,40 @@ pub data Unmarked { window: Window, lack: Lack }
 
 // The focused window, if its picture can't mark it.
 pub fn unmarked_focus(screen: Screen, style: Style) -> Unmarked? {
+  // In ASCII, the focused window is named just when `pane_line` gives it no star.
+  claim every pane in screen.panes {
+    if style == :ascii and pane.has_focus {
+      if pane.has_cells() and fits_a_star(pane) {
+        result is none
+      } else {
+        result?.window == pane.window
+      }
+    }
+  }
+
+  // It's said to have no cells just when that's so, and only ASCII gives another reason.
+  claim if screen.unseen_focus() is some(window) {
+    result == Unmarked { window, lack: :cells }
+  } else {
+    result is none or (style == :ascii and result?.lack == :room and not screen.panes.is_empty())
+  }
+
   if screen.unseen_focus() is some(window) { return Unmarked { window, lack: :cells } }
 
   focused = try screen.panes.first_where(pane => pane.has_focus)
+  prove screen.panes.count(pane => pane.has_focus) == 1
+  prove every pane in screen.panes {
+    if pane.has_focus { pane == focused }
+  }
+
+  prove focused.has_cells()
   if style == :unicode or label_room(focused) > 0 { return none }
   Unmarked { window: focused.window, lack: :room }
+}
+
+// A frame that's two cells wide has nothing between its sides.
+spec fn fits_a_star(pane: Pane) -> Bool {
+  pane.rect.width > 0 and not (pane.rect.width == 2 and pane.rect.height >= 2)
 }
 
 fn pane_line(screen: Screen, pane: Pane, y: Int, style: Style) -> Text {
@@ -53,6 +84,14 @@ fn pane_line(screen: Screen, pane: Pane, y: Int, style: Style) -> Text {
   claim if style == :unicode and pane.has_focus and pane.has_cells() and y == 0 {
     result.ends_with("╗") or result.ends_with("█")
   }
+
+  // A window takes the same cells in either style.
+  claim result.char_count() == pane.rect.width
+  claim if style == :ascii { result.bytes.is_ascii() }
+
+  // Only the focused window gets a star, and only in ASCII.
+  claim result.has('*')
+    == (style == :ascii and pane.has_focus and y == pane.rect.height / 2 and fits_a_star(pane))
 
   frame = frame_for(style, pane.has_focus)
   (width, height) = (pane.rect.width, pane.rect.height)
@@ -77,6 +116,9 @@ fn label_room(pane: Pane) -> Int {
 
 // The number gives way if it would leave no cell to mark the focus in.
 fn label_of(pane: Pane, style: Style) -> Text {
+  claim result.bytes.is_ascii()
+  claim result.has('*') == (style == :ascii and pane.has_focus)
+
   number = "{pane.window}"
   if not pane.has_focus { return number }
 
@@ -89,6 +131,8 @@ fn label_of(pane: Pane, style: Style) -> Text {
 // Lists the windows that share this one's corner, as in " 1 [4] 2 ". If there's no room for that,
 // it gives this one's position, as in "2/3".
 fn tab_strip(screen: Screen, pane: Pane, room: Int) -> Text {
+  claim result.bytes.is_ascii() and not result.has('*')
+
   tabs = screen.panes.filter(
     other => other.has_cells() and other.rect.x == pane.rect.x and other.rect.y == pane.rect.y
   )
@@ -102,8 +146,31 @@ fn tab_strip(screen: Screen, pane: Pane, room: Int) -> Text {
 
 // A label that doesn't fit is left out, since part of a number would name another window.
 fn centered(label: Str, width: Int, fill: Str) -> Text {
+  claim if label.bytes.is_ascii() and fill.bytes.is_ascii() { result.bytes.is_ascii() }
+  claim if label.bytes.is_ascii() and fill.char_count() == 1 and width >= 0 {
+    result.char_count() == width
+  }
+
+  claim if not fill.has('*') { result.has('*') == (label.has('*') and label.size <= width) }
+
+  proof repeat_width(fill, width)
   if label.size > width { return fill.repeat(width) }
 
   spare = width - label.size
+  proof repeat_width(fill, spare / 2)
+  proof repeat_width(fill, spare - spare / 2)
+  proof ascii_width(label.bytes)
   "{fill.repeat(spare / 2)}{label}{fill.repeat(spare - spare / 2)}"
+}
+
+proof fn repeat_width(fill: Str, times: Int) {
+  claim if fill.char_count() == 1 { fill.repeat(times).char_count() == max(times, 0) }
+
+  if times > 0 { repeat_width(fill, times - 1) }
+}
+
+proof fn ascii_width(text: [u8]) {
+  claim if every byte in text { byte < 128 } { text.char_count() == text.size }
+
+  if text.size > 0 { ascii_width(text[..text.size - 1]) }
 }
