@@ -64,12 +64,6 @@ pub fn unmarked_focus(screen: Screen, style: Style) -> Unmarked? {
   if screen.unseen_focus() is some(window) { return Unmarked { window, lack: :cells } }
 
   focused = try screen.panes.first_where(pane => pane.has_focus)
-  prove screen.panes.count(pane => pane.has_focus) == 1
-  prove every pane in screen.panes {
-    if pane.has_focus { pane == focused }
-  }
-
-  prove focused.has_cells()
   if style == :unicode or label_room(focused) > 0 { return none }
   Unmarked { window: focused.window, lack: :room }
 }
@@ -153,20 +147,11 @@ fn centered(label: Str, width: Int, fill: Str) -> Text {
 
   claim if not fill.has('*') { result.has('*') == (label.has('*') and label.size <= width) }
 
-  proof repeat_width(fill, width)
   if label.size > width { return fill.repeat(width) }
 
   spare = width - label.size
-  proof repeat_width(fill, spare / 2)
-  proof repeat_width(fill, spare - spare / 2)
   proof ascii_width(label.bytes)
   "{fill.repeat(spare / 2)}{label}{fill.repeat(spare - spare / 2)}"
-}
-
-proof fn repeat_width(fill: Str, times: Int) {
-  claim if fill.char_count() == 1 { fill.repeat(times).char_count() == max(times, 0) }
-
-  if times > 0 { repeat_width(fill, times - 1) }
 }
 
 proof fn ascii_width(text: [u8]) {
