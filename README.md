@@ -100,33 +100,33 @@ The old core (legacy/) keeps a hidden list of recent members in each group. It h
 - Only the outermost group is ever empty. After a move or a close, every other has at least two members.
 - The press finishes without a panic, unless stack or memory runs out.
 
-These proofs stop at the tree and the history. Passing those to C for their rectangles is only tested.
+These proofs stop at the tree and the history. Working out each group's memory from the history, and passing the tree to C for its rectangles, are only tested.
 
-**Proved of the search,** if it finishes (`Search.run`):
-- Each difference that it finds is a sequence of the allowed keys, within the depth, which it pressed and got different screens for.
-- If any such sequence makes the cores differ, it finds a difference, and none that's longer. This assumes that the state which it records for the cores decides whether their screens differ, and which state each key leads to.
+**Proved of `find`'s search,** if it finishes (`Search.run`):
+- Each difference that it finds is within `--keys` and `--depth`. It pressed those keys, and got different screens.
+- If any sequence within those limits makes the screens differ, it finds a difference. All that it finds are as short as can be.
 
-That assumption is only tested, since nothing is proved about C. So is src/pair.stet, which copies the cores, presses their keys and fetches their screens for the search.
+**Proved of the verdicts on habits,** if their search finishes (`audit.judge`, in the terms of src/truth.stet):
+- Each habit gets one verdict, in order.
+- The lead-up that's named is within `--keys` and `--depth`. It's fair and earns that verdict, and no shorter fair one does.
+- No fair lead-up within those limits earns a worse verdict.
+- A search that could have a window is refused for "no fair lead-up" just when it has none.
 
-**Proved of the verdicts on habits,** if it finishes (`audit.judge`, in the terms of src/truth.stet):
-- Each habit gets one verdict, in order. Whatever the other habits are, the lead-up that's named is within `--keys` and `--depth`, is fair and has that result, and no shorter fair one does. No fair lead-up within the depth gives a worse result.
-- It refuses a search that could never have a window, as `find` does, and otherwise says that no lead-up is fair just when none is.
-
-These assume that the recorded state decides whether a lead-up is fair, what each habit then does, and which state each key leads to. That's only tested, as is src/pair.stet. So are the order of ties, and that a tie doesn't depend on the other habits: the verdicts are compared with pressing each habit alone after every lead-up. Reading the file and printing the verdicts are only tested too.
+Both searches skip a state of the cores that they've seen before. So their proofs assume that two sequences which reach the same state look the same, and behave alike from then on. That's only tested, since nothing is proved about C. So is the code that copies the cores, presses their keys and fetches their screens (src/pair.stet).
 
 **Proved of the command:**
 - Once it has compared the cores, it exits with 0 or 1 only if all that it printed was written.
-- It refuses a search, with 2 and no report, just when no sequence of the allowed keys, of any length, would leave a window open after the start. That counts the new core's windows. That the old core agrees is only tested.
-- If `habits` refuses its file or its search, it exits with 2 and no report.
+- A search is refused for having no window just when no sequence of the `--keys`, of any length, would leave one open after `--after`. That counts the new core's windows. That the old core agrees is only tested.
+- If it refuses a search or a file of habits, it exits with 2 and no report.
 
 **Proved of a picture** (`Screen.unseen_focus` and src/picture.stet):
-- The focused window is picked for the line that says "no cells" just when it covers no cell of the screen, and an empty screen has none to pick.
-- Without `--ascii`, a focused window that has any cells is drawn with `╗` or `█` at its top right, and no window gets a star or a line about one.
-- With `--ascii`, a focused window that has any cells gets a star on its number's line, unless its frame is two cells wide, and just then it's picked for the line that says so. No other window gets a star.
-- With `--ascii`, a picture has only ASCII characters.
 - Each line of a window is as wide as the window, with or without `--ascii`.
+- The "no cells" line is chosen just when a window has focus and covers no cell, and it names that window.
+- Without `--ascii`, a focused window that has any cells has `╗` or `█` at its top right. No window gets a star, or a line about one.
+- With `--ascii`, a picture has only ASCII characters.
+- With `--ascii`, a focused window that has any cells has a star in one of them, and no other window does. If its frame is two cells wide, the "no room for a star" line is chosen instead.
 
-Putting the windows in their places in a picture, and printing it and the line under it, are only tested. So is that `--ascii` leaves the rest of a report as it was, and that the rest is ASCII.
+That doesn't prove that you can read the focus from a picture. A star alone can land just before the next window's number, and seem to mark that window (see REVIEWS.md).
 
 **Checked on every screen** that either core gives: each open window is laid out once, even behind a tab, and no other is. If any are open, the visible ones cover the screen exactly, with no gaps or overlaps, and exactly one window has focus. That one isn't behind a tab, though a crowded screen can leave it no cells. It's proved that a screen passes the check if and only if it keeps those rules, and that the new core's screens have its own windows and focus. The old core's open windows are taken from its own tree.
 
@@ -135,4 +135,8 @@ Putting the windows in their places in a picture, and printing it and the line u
 - Groups divide their space evenly and show their last used tab, and two screens differ just when NOTES.md says. Both are compared with plain versions (src/plain.tests).
 - From the same tree and memory, each key gives both cores the same tree and focus. That's tried for every sequence of up to 7 keys, and for longer random ones.
 - The search lists all the shortest differences, in order. It's compared with trying every sequence from an empty screen, and judging each by those plain versions.
-- Which letter is which key, and the pictures, the reports and the command line.
+- Of equally short lead-ups, a habit names the first in the order of `--keys`, whatever the other habits are. The verdicts are compared with pressing each habit alone after every lead-up.
+- A picture puts each window in its place, with the right number and tabs. Only the focused one gets a double frame or `█`.
+- `--ascii` leaves the rest of a report as it was, and the rest is ASCII, apart from the names of habits.
+- Reading the command line and the file of habits, and which letter is which key.
+- Printing the reports, with their pictures and the lines under them, and that exit codes 0 and 1 match what was found.
