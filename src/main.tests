@@ -897,3 +897,92 @@ test "--ascii makes a whole report ASCII, and keeps its words and its exit code"
       == lines_of_words(usual)
   })
 }
+
+test "a line names a thin window whose star stands before its neighbor's number" with scenarios {
+  ending = """
+    After key 9, o (open a window):
+      +----------++----------++-++-++-+:++
+      |          ||          || || || |:||
+      |          ||          || || || |:||
+      |          ||          || || || |:||
+      |    1     ||    2     ||3||4||5|6||
+      |          ||          || || || |:||
+      |          ||          || || || |:||
+      |          ||          || || || |:||
+      +----------++----------++-++-++-+:++
+      Window 7 has focus, but no room for a star.
+      row(1 2 *row(3 4 5 *row(6 *7)))
+
+    After key 10, o (open a window):
+      +----------++----------++-++-++-+:::
+      |          ||          || || || |:::
+      |          ||          || || || |:::
+      |          ||          || || || |:::
+      |    1     ||    2     ||3||4||5|67*
+      |          ||          || || || |:::
+      |          ||          || || || |:::
+      |          ||          || || || |:::
+      +----------++----------++-++-++-+:::
+      Window 8 has focus, but no frame.
+      row(1 2 *row(3 4 5 *row(6 7 *8)))
+
+    After key 11, h (focus left):
+      +----------++----------++-++-++-+:::
+      |          ||          || || || |:::
+      |          ||          || || || |:::
+      |          ||          || || || |:::
+      |    1     ||    2     ||3||4||5|6*8
+      |          ||          || || || |:::
+      |          ||          || || || |:::
+      |          ||          || || || |:::
+      +----------++----------++-++-++-+:::
+      Window 7 has focus, but no frame.
+      row(1 2 *row(3 4 5 *row(6 *7 8)))
+
+    """
+  with_tool(() => {
+    played = run_command("play ooosooosooh --ascii")
+    expect played.exit_code == 0 and played.stdout.ends_with(ending)
+    expect lines_starting("  Window ", played).size == 3
+  })
+}
+
+test "or whose starred number runs into the next one" with scenarios {
+  ending = """
+    After key 22, h (focus left):
+      1:*23:4:5:6:7:8:9:101112
+      Window 2 has focus, but no frame.
+      row(1 *2 3 4 5 6 7 8 9 10 11 12)
+
+    After key 23, h (focus left):
+      *12:3:4:5:6:7:8:9:101112
+      Window 1 has focus, but no frame.
+      row(*1 2 3 4 5 6 7 8 9 10 11 12)
+
+    """
+  focused = [1, 2, 3, 4, 5, 6, 7, 8, 9, 10, 11, 12, 11, 10, 9, 8, 7, 6, 5, 4, 3, 2, 1]
+  with_tool(() => {
+    played = run_command("play oooooooooooohhhhhhhhhhh --ascii --width 24 --height 1")
+    expect played.exit_code == 0 and played.stdout.ends_with(ending)
+    expect lines_starting("  Window ", played)
+      == focused.map(window => "{window} has focus, but no frame.")
+  })
+}
+
+test "or whose block could be its neighbor's, without --ascii" with scenarios {
+  stdout = """
+    After key 1, o (open a window):
+      1█
+      Window 1 has focus, but no frame.
+      row(*1)
+
+    After key 2, o (open a window):
+      1█
+      Window 2 has focus, but no frame.
+      row(1 *2)
+
+    """
+  with_tool(() => {
+    expect run_command("play oo --width 2 --height 1") == CommandResult { stdout }
+  })
+}
