@@ -43,14 +43,10 @@ pub data Unmarked { window: Window, lack: Lack }
 
 // The focused window, if its picture can't mark it.
 pub fn unmarked_focus(screen: Screen, style: Style) -> Unmarked? {
-  // In ASCII, the focused window is named just when `pane_line` gives it no star.
+  // The focused window is named just when its own frame can't mark it.
   claim every pane in screen.panes {
-    if style == :ascii and pane.has_focus {
-      if pane.has_cells() and fits_a_star(pane) {
-        result is none
-      } else {
-        result?.window == pane.window
-      }
+    if pane.has_focus {
+      if frame_can_mark(pane, style) { result is none } else { result?.window == pane.window }
     }
   }
 
@@ -73,7 +69,27 @@ spec fn fits_a_star(pane: Pane) -> Bool {
   pane.rect.width > 0 and not (pane.rect.width == 2 and pane.rect.height >= 2)
 }
 
+spec fn frame_can_mark(pane: Pane, style: Style) -> Bool {
+  pane.rect.width >= 2 and pane.rect.height >= 2 and (style == :unicode or fits_a_star(pane))
+}
+
+// This line of a window has a double frame at both ends, or a star between two ends of a frame.
+spec fn has_framed_mark(text: Str) -> Bool {
+  is_between(text, "║", "║")
+    or is_between(text, "╚", "╝")
+    or (text.has('*') and (is_between(text, "|", "|") or is_between(text, "+", "+")))
+}
+
+spec fn is_between(text: Str, left: Str, right: Str) -> Bool {
+  text.starts_with(left) and text.ends_with(right)
+}
+
 fn pane_line(screen: Screen, pane: Pane, y: Int, style: Style) -> Text {
+  // A focused window that isn't named has a mark that can't be taken for a neighbor's.
+  claim if pane.has_focus and frame_can_mark(pane, style) and y == pane.rect.height / 2 {
+    has_framed_mark(result)
+  }
+
   // However small a focused window is, its top right cell marks it.
   claim if style == :unicode and pane.has_focus and pane.has_cells() and y == 0 {
     result.ends_with("╗") or result.ends_with("█")

@@ -1,3 +1,5 @@
+import ./screen { Rect }
+
 fn screen_after(letters: Str) -> Screen {
   Pair.after(keyboard.parse(letters)).newer.screen(Extent { width: 8, height: 4 })
 }
@@ -31,4 +33,82 @@ test "memories that differ behind the stars are told apart" {
   outlines = Pair.after(keyboard.parse("otosoL")).outlines()
   expect with_memory(outlines.older) == "tabs(1 2 *3), remembering 3 1 2"
   expect with_memory(outlines.newer) == "tabs(1 2 *3), remembering 3 2 1"
+}
+
+// One core's picture, and the lines on its focus, each from the window's number on.
+data Printed { cells: List<List<Char>>, on_focus: List<Text> }
+
+// Reads back what `play` prints after each key. One picture stands for both cores.
+fn printed_by_play(keys: [Keystroke], extent: Extent, style: Style) -> List<Both<Printed>> {
+  _ = play(keys, extent, style)
+  output = Console.print.calls.map(call => call.args.t).join("\n")
+  output.split_text("\n\n").map(step => {
+    lines = step.lines()
+    if lines[1].starts_with("  old ") {
+      Both {
+        older: read_back(lines[2..], extent, 2, "  In the old core, window "),
+        newer: read_back(lines[2..], extent, extent.width + 6, "  In the new core, window "),
+      }
+    } else {
+      only = read_back(lines[1..], extent, 2, "  Window ")
+      Both { older: only, newer: only }
+    }
+  })
+}
+
+fn read_back(lines: [Str], extent: Extent, left: Int, prefix: Str) -> Printed {
+  Printed {
+    cells: lines[..extent.height].map(line => copy line.char_list()[left..left + extent.width]),
+    on_focus: lines[extent.height..].filter_map(line => "{try line.strip_prefix(prefix)}"),
+  }
+}
+
+fn Printed.rows_of(self, pane: Pane) -> List<Text> {
+  Rect { x, y, width, height } = pane.rect
+  @cells[y..y + height].map(row => row[x..x + width].map(cell => "{cell}").join(""))
+}
+
+// Goes by what's drawn in the focused window's cells, and not by how many it has.
+fn expect_readable_focus(printed: Printed, screen: Screen) {
+  focused = screen.panes.first_where(pane => pane.has_focus) else {
+    expect printed.on_focus.is_empty()
+    return
+  }
+
+  drawn = printed.rows_of(focused).join("")
+  has_double_frame = drawn.starts_with("╔") and drawn.ends_with("╝")
+  has_ascii_frame = drawn.starts_with("+") and drawn.ends_with("+")
+  if has_double_frame or (has_ascii_frame and drawn.has('*')) {
+    expect printed.on_focus.is_empty()
+  } else {
+    lack = if drawn.is_empty() {
+      "cells"
+    } else if has_ascii_frame {
+      "room for a star"
+    } else {
+      "frame"
+    }
+
+    expect printed.on_focus == ["{focused.window} has focus, but no {lack}."]
+  }
+}
+
+// This is small enough that windows are often thin, or get no cells.
+type Cramped = Int where 1 <= it <= 8
+
+test "each core's focus is marked in that window's own frame, or else a line names it" (
+  later: List<Keystroke>,
+  width: Cramped,
+  height: Cramped,
+  style: Style,
+) {
+  keys = keyboard.parse(each("oovoto", "oosoJk", "oooooooooo")) + later
+  extent = Extent { width, height }
+  var cores = Pair.after([])
+  for at, printed in printed_by_play(keys, extent, style) {
+    cores.press([keys[at]])
+    screens = cores.screens(extent)
+    expect_readable_focus(printed.older, screens.older)
+    expect_readable_focus(printed.newer, screens.newer)
+  }
 }
