@@ -11,7 +11,7 @@ None.
 5. My keys do what they always did, unless the old core had misremembered where I'd been.
 6. A difference that I'm shown is real, and no shorter sequence of the same keys makes one.
 7. I'm never told that nothing differs for a start and keys that could never put a window on the screen.
-8. Whenever a window is open, each picture shows me the focus, or a line under it says which window has it.
+8. Whenever a window is open, the focus is marked in that window's own frame, or a line under the picture names it.
 9. A habit's verdict is true: the lead-up that's named is fair and really has that result, and no shorter one does. No habit gets a milder verdict than a fair lead-up within the depth would give it.
 10. A habit's line doesn't depend on what else is in the file.
 11. With `--ascii`, a report has only ASCII characters, apart from the names of my habits.
@@ -31,7 +31,8 @@ None.
 - Without `--ascii`, a focused window whose number would fill all of its cells is drawn wholly in `█`, without its number.
 - With `--ascii`, a focused window that has no room for both its star and its number gets the star alone. A frame that's two cells wide has room for neither, and stays whole. To keep rule 8, a line then says "Window 2 has focus, but no room for a star.", placed like the one for a window with no cells.
 - A group divides its space evenly, and its tab strip takes none. On a small screen a window can get no cells, and isn't drawn. A side is 1 to 65,535 cells, as a terminal's is.
-- Focus can rest on a window with no cells, since the keys mustn't depend on the screen's size. A line directly under the picture then names that window, before any other sentence and in place of none. Two pictures side by side get a line for each core that it's true of, the old one first. An empty screen gets none, and nor does a window that's only too small for its number.
+- Focus can rest on a window with no cells, since the keys mustn't depend on the screen's size. A line directly under the picture then names that window, before any other sentence and in place of none. Two pictures side by side get a line for each core that it's true of, the old one first. An empty screen gets none.
+- A focused window that has cells but is one cell wide or high gets the line "Window 7 has focus, but no frame.", with or without `--ascii`, placed like the one for a window with no cells. A frame that's only too small for its number gets no line.
 - A frame lists as its tabs the windows that have cells and share its top left corner. So a tab that holds a split is named by one of its windows, and nested tab groups with the same corner make one list.
 - The screen starts as an empty row, and only `o` does anything while it's empty. A new window takes the lowest free number.
 - Splitting a window that's alone in its group changes that group's layout.

@@ -42,7 +42,7 @@ It exits with 0 if the cores agree, 1 if they differ, 2 for a wrong command line
       old: column(*row(*1 2) 3), remembering 1 2 3
       new: column(*row(1 *2) 3), remembering 2 1 3
 
-A double frame has focus, and tabs are listed in a frame's top edge, as in `1 [2] 3`. A window that's too thin for a frame has `█` around its number if it has focus, or in place of a number that would fill it. If the focused window has no cells at all, a line under the picture says so, as in "Window 1 has focus, but no cells." In a tree, a star marks the member that its group would return to. "Remembering" lists the windows, taking each group's members from the most recent to the least.
+A double frame has focus, and tabs are listed in a frame's top edge, as in `1 [2] 3`. A window that's too thin for a frame has `█` around its number if it has focus, or in place of a number that would fill it. That could be taken for a neighbor's mark, so whenever the focused window is one cell wide or high, a line under the picture says "Window 7 has focus, but no frame." If it has no cells at all, the line is "Window 1 has focus, but no cells." In a tree, a star marks the member that its group would return to. "Remembering" lists the windows, taking each group's members from the most recent to the least.
 
 | Keys | What they do |
 |-|-|
@@ -62,7 +62,7 @@ A double frame has focus, and tabs are listed in a frame's top edge, as in `1 [2
     |       ||  *3   |
     +-------++-------+
 
-The focused window has a star before its number, or just the star if both won't fit. A frame that's two cells wide has room for neither, so a line under the picture says "Window 3 has focus, but no room for a star." A window that's too thin for a frame is filled with `:`, and an empty screen with `.`. Tabs are listed as usual, with no star.
+The focused window has a star before its number, or just the star if both won't fit. A frame that's two cells wide has room for neither, so a line under the picture says "Window 3 has focus, but no room for a star." A window that's too thin for a frame is filled with `:`, and gets the "no frame" line if it has focus. An empty screen is filled with `.`. Tabs are listed as usual, with no star.
 
 ## Checking your habits
 
@@ -121,12 +121,11 @@ Both searches skip a state of the cores that they've seen before. So their proof
 
 **Proved of a picture** (`Screen.unseen_focus` and src/picture.stet):
 - Each line of a window is as wide as the window, with or without `--ascii`.
-- The "no cells" line is chosen just when a window has focus and covers no cell, and it names that window.
+- The focus is marked in that window's own frame, or else a line that names it is chosen.
+- The "no cells" line is chosen just when the focused window covers no cell, and the "no frame" line just when it has cells but is one cell wide or high.
 - Without `--ascii`, a focused window that has any cells has `╗` or `█` at its top right. No window gets a star, or a line about one.
 - With `--ascii`, a picture has only ASCII characters.
 - With `--ascii`, a focused window that has any cells has a star in one of them, and no other window does. If its frame is two cells wide, the "no room for a star" line is chosen instead.
-
-That doesn't prove that you can read the focus from a picture. A star alone can land just before the next window's number, and seem to mark that window (see REVIEWS.md).
 
 **Checked on every screen** that either core gives: each open window is laid out once, even behind a tab, and no other is. If any are open, the visible ones cover the screen exactly, with no gaps or overlaps, and exactly one window has focus. That one isn't behind a tab, though a crowded screen can leave it no cells. It's proved that a screen passes the check if and only if it keeps those rules, and that the new core's screens have its own windows and focus. The old core's open windows are taken from its own tree.
 

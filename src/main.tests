@@ -38,9 +38,10 @@ test "play shows memories that differ unseen, and doesn't count them" with scena
   with_tool(() => {
     played = run_command("play otosoL --width 5 --height 1")
     expect played.exit_code == 0
-    expect played.stdout.lines().last_items(4) == [
+    expect played.stdout.lines().last_items(5) == [
       "After key 6, L (move right):",
       "  ██3██",
+      "  Window 3 has focus, but no frame.",
       "  old: tabs(1 2 *3), remembering 3 1 2",
       "  new: tabs(1 2 *3), remembering 3 2 1",
     ]
@@ -51,8 +52,14 @@ test "play draws and counts a difference that leaves focus alone" with scenarios
   with_tool(() => {
     played = run_command("play otosoJ --width 5 --height 2")
     expect played.exit_code == 1
-    expect played.stdout.lines().last_items(8).first_items(4)
-      == ["After key 6, J (move down):", "  old      new", "  ░░1░░    ░░2░░", "  ██3██    ██3██"]
+    expect played.stdout.lines().last_items(10).first_items(6) == [
+      "After key 6, J (move down):",
+      "  old      new",
+      "  ░░1░░    ░░2░░",
+      "  ██3██    ██3██",
+      "  In the old core, window 3 has focus, but no frame.",
+      "  In the new core, window 3 has focus, but no frame.",
+    ]
   })
 }
 
@@ -250,10 +257,12 @@ test "play says which window has focus while it has no cells" with scenarios {
   stdout = """
     After key 1, o (open a window):
       █
+      Window 1 has focus, but no frame.
       row(*1)
 
     After key 2, o (open a window):
       █
+      Window 2 has focus, but no frame.
       row(1 *2)
 
     After key 3, h (focus left):
@@ -263,6 +272,7 @@ test "play says which window has focus while it has no cells" with scenarios {
 
     After key 4, x (close the window):
       █
+      Window 2 has focus, but no frame.
       row(*2)
 
     After key 5, x (close the window):
@@ -286,11 +296,13 @@ test "find says so of just the core that it's true of" with scenarios {
     Before the last key:
       2
       █
+      Window 3 has focus, but no frame.
     After key 6, k (focus up):
       old  new
       2    █
       3    3
       In the old core, window 1 has focus, but no cells.
+      In the new core, window 2 has focus, but no frame.
       Focus used to be on window 1, and now it's on window 2.
       old: column(*row(*1 2) 3), remembering 1 2 3
       new: column(*row(1 *2) 3), remembering 2 1 3
@@ -312,6 +324,7 @@ test "or of both, the old one first" with scenarios {
       new: column(row(1 *2) *3), remembering 3 2 1
     Before the last key:
       █
+      Window 3 has focus, but no frame.
     After key 6, k (focus up):
       old  new
       3    3
@@ -331,8 +344,9 @@ test "or of both, the old one first" with scenarios {
 test "or of the new one alone" with scenarios {
   with_tool(() => {
     searched = run_command("find --after oosoJlkHx --depth 0 --width 1 --height 1")
-    expect searched.stdout.lines().last_items(7).first_items(3) == [
+    expect searched.stdout.lines().last_items(8).first_items(4) == [
       "  █    3",
+      "  In the old core, window 3 has focus, but no frame.",
       "  In the new core, window 1 has focus, but no cells.",
       "  Focus used to be on window 3, and now it's on window 1.",
     ]
@@ -363,10 +377,11 @@ test "both cores may name one window, and the sentence about order stays" with s
   })
 }
 
-test "a window that's only too small for its number gets no line about focus" with scenarios {
+test "a window that's only too small for its number lacks a frame, and not cells" with scenarios {
   with_tool(() => {
     played = run_command("play oooooooooo --width 10 --height 1")
-    expect played.stdout.lines().last_items(2) == ["  123456789█", "  row(1 2 3 4 5 6 7 8 9 *10)"]
+    expect played.stdout.lines().last_items(3)
+      == ["  123456789█", "  Window 10 has focus, but no frame.", "  row(1 2 3 4 5 6 7 8 9 *10)"]
   })
 }
 
@@ -671,14 +686,17 @@ test "--ascii fills thin windows with colons, and an empty screen with dots" wit
   stdout = """
     After key 1, o (open a window):
       :::::*1::::::
+      Window 1 has focus, but no frame.
       row(*1)
 
     After key 2, o (open a window):
       ::1:::::*2:::
+      Window 2 has focus, but no frame.
       row(1 *2)
 
     After key 3, x (close the window):
       :::::*1::::::
+      Window 1 has focus, but no frame.
       row(*1)
 
     After key 4, x (close the window):
@@ -869,10 +887,11 @@ test "a line under an ASCII picture names a focused window that has no star" wit
 
 test "two ASCII pictures get that line for each core that needs it" with scenarios {
   arguments = "find --ascii --after oosoJk --height 4"
+  thin = "old core, window 1 has focus, but no frame."
   older = "old core, window 1 has focus, but no room for a star."
   newer = "new core, window 2 has focus, but no room for a star."
   with_tool(() => {
-    expect lines_starting("  In the ", run_command("{arguments} --width 3")) == [newer]
+    expect lines_starting("  In the ", run_command("{arguments} --width 3")) == [thin, newer]
     expect lines_starting("  In the ", run_command("{arguments} --width 4")) == [older, newer]
     expect lines_starting("  In the ", run_command("{arguments} --width 5")) == [older]
     expect lines_starting("  In the ", run_command("{arguments} --width 6")) == []

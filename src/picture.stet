@@ -36,12 +36,13 @@ pub fn line(screen: Screen, y: Int, style: Style) -> Text {
 
 pub table Lack | words: Str {
   cells        | "no cells"
+  frame        | "no frame"
   room         | "no room for a star"
 }
 
 pub data Unmarked { window: Window, lack: Lack }
 
-// The focused window, if its picture can't mark it.
+// The focused window, if its frame can't mark it. A mark outside a frame could be a neighbor's.
 pub fn unmarked_focus(screen: Screen, style: Style) -> Unmarked? {
   // The focused window is named just when its own frame can't mark it.
   claim every pane in screen.panes {
@@ -50,9 +51,11 @@ pub fn unmarked_focus(screen: Screen, style: Style) -> Unmarked? {
     }
   }
 
-  // It's said to have no cells just when that's so, and only ASCII gives another reason.
+  // The reason that's given is the true one, and an empty screen gets none.
   claim if screen.unseen_focus() is some(window) {
     result == Unmarked { window, lack: :cells }
+  } else if any pane in screen.panes { pane.has_focus and is_thin(pane) } {
+    result?.lack == :frame
   } else {
     result is none or (style == :ascii and result?.lack == :room and not screen.panes.is_empty())
   }
@@ -60,9 +63,12 @@ pub fn unmarked_focus(screen: Screen, style: Style) -> Unmarked? {
   if screen.unseen_focus() is some(window) { return Unmarked { window, lack: :cells } }
 
   focused = try screen.panes.first_where(pane => pane.has_focus)
+  if not has_frame(focused) { return Unmarked { window: focused.window, lack: :frame } }
   if style == :unicode or label_room(focused) > 0 { return none }
   Unmarked { window: focused.window, lack: :room }
 }
+
+spec fn is_thin(pane: Pane) -> Bool { pane.rect.width == 1 or pane.rect.height == 1 }
 
 // A frame that's two cells wide has nothing between its sides.
 spec fn fits_a_star(pane: Pane) -> Bool {

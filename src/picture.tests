@@ -191,7 +191,8 @@ fn unmarked_after(letters: Str, width: Cells, style: Style) -> Unmarked? {
 
 test unmarked_after {
   "", 2, :ascii      => none
-  "o", 1, :ascii     => none
+  "o", 1, :ascii     => Unmarked { window: 1, lack: :frame }
+  "o", 1, :unicode   => Unmarked { window: 1, lack: :frame }
   "o", 2, :ascii     => Unmarked { window: 1, lack: :room }
   "o", 3, :ascii     => none
   "o", 2, :unicode   => none
@@ -210,7 +211,8 @@ test "an ASCII picture has one star, or else its focus is named" (
     screen = desktop.screen(Extent { width, height })
     stars = List.filled_by(height, y => line(screen, y, :ascii).count("*")).sum()
     if unmarked_focus(screen, :ascii) is some(unmarked) {
-      expect unmarked.window == desktop.focused() and stars == 0
+      expect unmarked.window == desktop.focused()
+      expect stars == if unmarked.lack is :frame { 1 } else { 0 }
     } else {
       expect stars == if desktop.focused() is none { 0 } else { 1 }
     }
