@@ -1,7 +1,7 @@
 // Slow, plain versions of rules in NOTES.md, for tests to compare the real code with. They use
 // neither C nor the code that makes and compares screens.
 import ./desktop { Desktop }
-import ./outline { Window }
+import ./outline { Layout, Member, Outline, Window }
 import ./screen { Extent, Pane, Rect }
 import ./tree { Node }
 
@@ -20,18 +20,22 @@ fn panes_in(node: Node, rect: Rect, is_visible: Bool, history: [Window]) -> List
 
   var found = List<Pane>()
   for at, member in group.members {
-    (x, width) = share(rect.x, rect.width, at, group.members.size)
-    (y, height) = share(rect.y, rect.height, at, group.members.size)
-    (part, is_in_front) = match group.layout {
-      :row => (Rect { ..rect, x, width }, true)
-      :column => (Rect { ..rect, y, height }, true)
-      :tabs => (rect, latest(member, history) == latest(node, history))
-    }
-
+    part = part_of(rect, group.layout, at, group.members.size)
+    is_in_front = group.layout != :tabs or latest(member, history) == latest(node, history)
     found.append(panes_in(member, part, is_visible and is_in_front, history))
   }
 
   found
+}
+
+fn part_of(rect: Rect, layout: Layout, at: Int, count: Int) -> Rect {
+  (x, width) = share(rect.x, rect.width, at, count)
+  (y, height) = share(rect.y, rect.height, at, count)
+  match layout {
+    :row => Rect { ..rect, x, width }
+    :column => Rect { ..rect, y, height }
+    :tabs => rect
+  }
 }
 
 // Where one of `count` even parts starts, and its length.
@@ -63,4 +67,31 @@ pub fn differ(was: [Pane], now: [Pane]) -> Bool {
   }
 
   false
+}
+
+pub data PlacedGroup { layout: Layout, rect: Rect, windows: List<Window> }
+
+// Lays out either core's groups. Each comes after those inside it.
+pub fn groups(outline: Outline, extent: Extent) -> List<PlacedGroup> {
+  var placed = List<PlacedGroup>()
+  whole = Rect { x: 0, y: 0, width: extent.width, height: extent.height }
+  _ = place(outline, :group(outline.groups.size - 1), whole, edit placed)
+  placed
+}
+
+// Returns the member's windows.
+fn place(outline: Outline, member: Member, rect: Rect, edit placed: List<PlacedGroup>) -> List<Window> {
+  group = match member {
+    :window(window) => return [window]
+    :group(position) => outline.groups[position]
+  }
+
+  var windows = List<Window>()
+  for at, inner in group.members {
+    part = part_of(rect, group.layout, at, group.members.size)
+    windows.append(place(outline, inner, part, edit placed))
+  }
+
+  placed.push(PlacedGroup { layout: group.layout, rect, windows })
+  windows
 }

@@ -1,3 +1,4 @@
+import ./plain
 import ./screen { Rect }
 
 fn screen_after(letters: Str) -> Screen {
@@ -65,8 +66,10 @@ fn read_back(lines: [Str], extent: Extent, left: Int, prefix: Str) -> Printed {
 
 fn Printed.rows_of(self, pane: Pane) -> List<Text> {
   Rect { x, y, width, height } = pane.rect
-  @cells[y..y + height].map(row => row[x..x + width].map(cell => "{cell}").join(""))
+  @cells[y..y + height].map(row => text_of(row[x..x + width]))
 }
+
+fn text_of(cells: [Char]) -> Text { cells.map(cell => "{cell}").join("") }
 
 // Goes by what's drawn in the focused window's cells, and not by how many it has.
 fn expect_readable_focus(printed: Printed, screen: Screen) {
@@ -110,5 +113,65 @@ test "each core's focus is marked in that window's own frame, or else a line nam
     screens = cores.screens(extent)
     expect_readable_focus(printed.older, screens.older)
     expect_readable_focus(printed.newer, screens.newer)
+  }
+}
+
+fn corner(rect: Rect) -> (Int, Int) { (rect.x, rect.y) }
+
+fn expect_real_strips(printed: Printed, screen: Screen, outline: Outline) {
+  groups = plain.groups(outline, screen.extent)
+  for pane in screen.panes {
+    if not pane.is_visible or pane.rect.width < 2 or pane.rect.height < 2 { continue }
+
+    here = corner(pane.rect)
+    edge = printed.rows_of(pane)[0].char_list()
+    strip = text_of(edge.filter(cell => cell is '0'..='9' | '[' | ']' | '/' | ' '))
+    expect strip.is_empty()
+      or groups.any(
+        group => group.layout == :tabs
+          and group.windows.has(pane.window)
+          and corner(group.rect) == here
+      )
+
+    tabs = screen.panes.filter(other => {
+      innermost = groups.first_where(
+        group => group.windows.has(pane.window) and group.windows.has(other.window)
+      ) else panic("the root holds every window")
+      other == pane
+        or (other.has_cells() and corner(other.rect) == here and corner(innermost.rect) == here)
+    })
+
+    expect strip == wanted_strip(pane, tabs)
+  }
+}
+
+// The long form or else the short one, if either fits.
+fn wanted_strip(pane: Pane, tabs: [Pane]) -> Text {
+  if tabs.size == 1 { return "" }
+
+  names = tabs.map(tab => if tab == pane { "[{tab.window}]" } else { "{tab.window}" })
+  position = tabs.find(pane) else panic("a pane is one of its own tabs")
+  forms: List<Text> = [" {names.join(" ")} ", "{position + 1}/{tabs.size}"]
+  forms.first_where(form => form.size <= pane.rect.width - 2) else ""
+}
+
+test "each core's frames list just the tabs of groups that begin at their corners" (
+  later: List<Keystroke>,
+  width: Cramped,
+  height: Cramped,
+  style: Style,
+) {
+  // These have like splits in two tabs, splits that crowd a window out, and cores that have parted.
+  start = each("otosohhso", "otovohvoto", "otoh vooo l sooo", "otosohhsoJk")
+  keys = keyboard.parse(start) + later
+  extent = Extent { width: width * each(1, 7), height }
+  var cores = Pair.after([])
+  for at, printed in printed_by_play(keys, extent, style) {
+    cores.press([keys[at]])
+    (screens, outlines) = (cores.screens(extent), cores.outlines())
+    expect_real_strips(printed.newer, screens.newer, outlines.newer)
+    if screens.differ() {
+      expect_real_strips(printed.older, screens.older, outlines.older)
+    }
   }
 }
