@@ -17,6 +17,7 @@ None.
 11. With `--ascii`, a report has only ASCII characters, apart from the names of my habits.
 12. A picture is the same size with and without `--ascii`, and each window is in the same place. The option changes no verdict, count, sequence of keys, tree or exit code.
 13. Nothing that `--ascii` draws or says appears in a report without it.
+14. A frame never lists tabs unless a tab group really begins at its top left corner.
 
 ## Other rules
 - Where the old core breaks a rule, the new one follows the rule, and the command reports the difference. Everywhere else the old core's behavior is kept.
@@ -33,7 +34,8 @@ None.
 - A group divides its space evenly, and its tab strip takes none. On a small screen a window can get no cells, and isn't drawn. A side is 1 to 65,535 cells, as a terminal's is.
 - Focus can rest on a window with no cells, since the keys mustn't depend on the screen's size. A line directly under the picture then names that window, before any other sentence and in place of none. Two pictures side by side get a line for each core that it's true of, the old one first. An empty screen gets none.
 - A focused window that has cells but is one cell wide or high gets the line "Window 7 has focus, but no frame.", with or without `--ascii`, placed like the one for a window with no cells. A frame that's only too small for its number gets no line.
-- A frame lists as its tabs the windows that have cells and share its top left corner. So a tab that holds a split is named by one of its windows, and nested tab groups with the same corner make one list.
+- A frame lists as its tabs the windows that have cells and share its top left corner, but leaves one out if the innermost group that holds them both begins elsewhere. With no other left, it has no strip, and the short form, as in `2/3`, counts only those that are listed. So a tab that holds a split is named by one of its windows, and nested tab groups with the same corner make one list.
+- Each core's picture takes its tabs from its own tree, and one picture that stands for both takes the new core's. Strips alone never make two screens differ.
 - The screen starts as an empty row, and only `o` does anything while it's empty. A new window takes the lowest free number.
 - Splitting a window that's alone in its group changes that group's layout.
 - Tabs run from left to right. Focus doesn't wrap around.

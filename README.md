@@ -42,7 +42,7 @@ It exits with 0 if the cores agree, 1 if they differ, 2 for a wrong command line
       old: column(*row(*1 2) 3), remembering 1 2 3
       new: column(*row(1 *2) 3), remembering 2 1 3
 
-A double frame has focus, and tabs are listed in a frame's top edge, as in `1 [2] 3`. A window that's too thin for a frame has `█` around its number if it has focus, or in place of a number that would fill it. That could be taken for a neighbor's mark, so whenever the focused window is one cell wide or high, a line under the picture says "Window 7 has focus, but no frame." If it has no cells at all, the line is "Window 1 has focus, but no cells." In a tree, a star marks the member that its group would return to. "Remembering" lists the windows, taking each group's members from the most recent to the least.
+A double frame has focus, and a frame at the top left corner of a tab group lists the tabs in its top edge, as in `1 [2] 3`. A window that's too thin for a frame has `█` around its number if it has focus, or in place of a number that would fill it. That could be taken for a neighbor's mark, so whenever the focused window is one cell wide or high, a line under the picture says "Window 7 has focus, but no frame." If it has no cells at all, the line is "Window 1 has focus, but no cells." In a tree, a star marks the member that its group would return to. "Remembering" lists the windows, taking each group's members from the most recent to the least.
 
 | Keys | What they do |
 |-|-|
@@ -124,6 +124,7 @@ Both searches skip a state of the cores that they've seen before. So their proof
 - The focus is marked in that window's own frame, or else a line that names it is chosen.
 - The "no cells" line is chosen just when the focused window covers no cell, and the "no frame" line just when it has cells but is one cell wide or high.
 - Without `--ascii`, a focused window that has any cells has `╗` or `█` at its top right. No window gets a star, or a line about one.
+- A frame lists no tabs unless it's in one of the tab groups that were found, and that group's first window has the same top left corner. Finding the groups in each core's tree is only tested, and so is that a group begins where its first window does.
 - With `--ascii`, a picture has only ASCII characters.
 - With `--ascii`, a focused window that has any cells has a star in one of them, and no other window does. If its frame is two cells wide, the "no room for a star" line is chosen instead.
 
@@ -135,7 +136,7 @@ Both searches skip a state of the cores that they've seen before. So their proof
 - From the same tree and memory, each key gives both cores the same tree and focus. That's tried for every sequence of up to 7 keys, and for longer random ones.
 - The search lists all the shortest differences, in order. It's compared with trying every sequence from an empty screen, and judging each by those plain versions.
 - Of equally short lead-ups, a habit names the first in the order of `--keys`, whatever the other habits are. The verdicts are compared with pressing each habit alone after every lead-up.
-- A picture puts each window in its place, with the right number and tabs. Only the focused one gets a double frame or `█`.
+- A picture puts each window in its place, with the right number and tabs. The tabs are compared with a plain layout of that core's tree. Only the focused window gets a double frame or `█`.
 - `--ascii` leaves the rest of a report as it was, and the rest is ASCII, apart from the names of habits.
 - Reading the command line and the file of habits, and which letter is which key.
 - Printing the reports, with their pictures and the lines under them, and that exit codes 0 and 1 match what was found.

@@ -32,6 +32,28 @@ pub fn Outline.windows(self) -> List<Window> {
   }))
 }
 
+// All the windows in a tab group, however deeply they're nested, in the order of the tree.
+pub data TabGroup { windows: List<Window> }
+
+// Each comes after those inside it.
+pub fn Outline.tab_groups(self) -> List<TabGroup> {
+  var held = List<List<Window>>(), found = List<TabGroup>()
+  for group in @groups {
+    var windows = List<Window>()
+    for member in group.members {
+      match member {
+        :window(window) => windows.push(window)
+        :group(inner) => windows.extend(held[inner])
+      }
+    }
+
+    if group.layout is :tabs { found.push(TabGroup { windows }) }
+    held.push(windows)
+  }
+
+  found
+}
+
 // Writes a tree such as "row(1 *tabs(*2 3))", with a star on the member that each group would
 // return to.
 pub fn Outline.describe(self) -> Text { @describe_member(@root()) }

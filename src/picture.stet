@@ -1,6 +1,6 @@
 // Draws a screen with one character for each cell. It goes a line at a time, so that a large
 // picture is never all in memory.
-import ./outline { Window }
+import ./outline { TabGroup, Window }
 import ./screen { Pane, Screen }
 
 // `empty` fills a screen that has no windows.
@@ -22,7 +22,8 @@ table frame_for(style: Style, has_focus: Bool) -> Frame {
   :ascii   | _     => :ascii
 }
 
-pub fn line(screen: Screen, y: Int, style: Style) -> Text {
+// A screen alone doesn't tell tabs from windows that only line up, so this takes its tree's groups.
+pub fn line(screen: Screen, groups: [TabGroup], y: Int, style: Style) -> Text {
   claim if style == :ascii { result.bytes.is_ascii() }
 
   if screen.panes.is_empty() { return style.empty.repeat(screen.extent.width) }
@@ -30,7 +31,7 @@ pub fn line(screen: Screen, y: Int, style: Style) -> Text {
   crossed = screen.panes.filter(pane => pane.covers(pane.rect.x, y))
   crossed
     .sorted_by(pane => pane.rect.x)
-    .map(pane => pane_line(screen, pane, y - pane.rect.y, style))
+    .map(pane => pane_line(screen, groups, pane, y - pane.rect.y, style))
     .join("")
 }
 
@@ -90,7 +91,7 @@ spec fn is_between(text: Str, left: Str, right: Str) -> Bool {
   text.starts_with(left) and text.ends_with(right)
 }
 
-fn pane_line(screen: Screen, pane: Pane, y: Int, style: Style) -> Text {
+fn pane_line(screen: Screen, groups: [TabGroup], pane: Pane, y: Int, style: Style) -> Text {
   // A focused window that isn't named has a mark that can't be taken for a neighbor's.
   claim if pane.has_focus and frame_can_mark(pane, style) and y == pane.rect.height / 2 {
     has_framed_mark(result)
@@ -115,7 +116,7 @@ fn pane_line(screen: Screen, pane: Pane, y: Int, style: Style) -> Text {
 
   if not has_frame(pane) { return centered(label, width, frame.fill) }
   if y == 0 {
-    tabs = tab_strip(screen, pane, width - 2)
+    tabs = tab_strip(screen, groups, pane, width - 2)
     "{frame.top.0}{centered(tabs, width - 2, frame.across)}{frame.top.1}"
   } else if y == height - 1 {
     "{frame.bottom.0}{centered(label, width - 2, frame.across)}{frame.bottom.1}"
@@ -144,14 +145,28 @@ fn label_of(pane: Pane, style: Style) -> Text {
   }
 }
 
-// Lists the windows that share this one's corner, as in " 1 [4] 2 ". If there's no room for that,
-// it gives this one's position, as in "2/3".
-fn tab_strip(screen: Screen, pane: Pane, room: Int) -> Text {
+// Lists a window's tabs, as in " 1 [4] 2 ". If there's no room for that, it gives this one's
+// position, as in "2/3".
+fn tab_strip(screen: Screen, groups: [TabGroup], pane: Pane, room: Int) -> Text {
   claim result.bytes.is_ascii() and not result.has('*')
 
-  tabs = screen.panes.filter(
-    other => other.has_cells() and other.rect.x == pane.rect.x and other.rect.y == pane.rect.y
-  )
+  // There's no strip unless the window is in a tab group that begins at its corner.
+  claim result.is_empty() or any group in groups {
+    group.windows.has(pane.window) and any first in screen.panes {
+      group.windows.first() == first.window
+        and first.rect.x == pane.rect.x
+        and first.rect.y == pane.rect.y
+    }
+  }
+
+  // A group begins where its first window does, even if that one has no cells.
+  here = screen.panes.filter(other => other.rect.x == pane.rect.x and other.rect.y == pane.rect.y)
+  outermost = groups.last_where(
+    group => here.any(other => group.windows.first() == other.window)
+      and group.windows.has(pane.window)
+  ) else return ""
+
+  tabs = here.filter(other => other.has_cells() and outermost.windows.has(other.window))
   if tabs.size == 1 { return "" }
 
   names = tabs.map(tab => if tab == pane { "[{tab.window}]" } else { "{tab.window}" })

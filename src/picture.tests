@@ -8,7 +8,8 @@ fn lines_after(keys: [Keystroke], width: Cells, height: Cells, style: Style) -> 
   var desktop = Desktop()
   for key in keys { desktop.press(key) }
   screen = desktop.screen(Extent { width, height })
-  List.filled_by(height, y => line(screen, y, style))
+  groups = desktop.outline().tab_groups()
+  List.filled_by(height, y => line(screen, groups, y, style))
 }
 
 fn draw(letters: Str, width: Cells, height: Cells, style: Style = :unicode) -> Text {
@@ -41,6 +42,16 @@ test "a crowded tab is listed once" {
   // Both have two tabs, and the first is a split in which window 1 gets no cells.
   expect draw("otoh vooooooooo l", 13, 9).lines()[0] == "╔══ 3 [2] ══╗"
   expect draw("otoh sooooo l", 5, 3).lines()[0] == "╔2/2╗"
+}
+
+test "nested tab groups make one list only if they begin at the same corner" {
+  expect draw("oto to", 13, 2).lines()[0] == "╔═ 1 2 [3] ═╗"
+  expect draw("otosohhso to", 26, 2).lines()[0] == "┌── [1] 2 ──┐╔══ 4 [5] ══╗"
+  expect draw("otosohhso t", 26, 2).lines()[0] == "┌── [1] 2 ──┐╔═══════════╗"
+}
+
+test "the short form counts only the tabs that are listed" {
+  expect draw("otosohhso to", 10, 2).lines()[0] == "┌1/2┐╔2/2╗"
 }
 
 test "an empty screen, and windows with little or no room" {
@@ -90,9 +101,10 @@ test "a strip lists a window's own tabs, and nothing that isn't a tab" (
   for key in keyboard.parse(each("oovoto", "otoh vooo l sooo")) + keys {
     desktop.press(key)
     screen = desktop.screen(Extent { width, height })
+    groups = desktop.outline().tab_groups()
     for pane in screen.panes {
       if not pane.covers(pane.rect.x, pane.rect.y) { continue }
-      strip = tab_strip(screen, pane, Int.max_value())
+      strip = tab_strip(screen, groups, pane, Int.max_value())
       listed = desktop.history.filter(
         window => strip.contains(" {window} ") or strip.contains("[{window}]")
       )
@@ -110,7 +122,8 @@ test "a picture marks the focus, unless it has no cells" (
   for key in keyboard.parse(each("oovoto", "otoh vooo l sooo", "oooooooooo")) + keys {
     desktop.press(key)
     screen = desktop.screen(Extent { width, height })
-    drawn = List.filled_by(height, y => line(screen, y, :unicode)).join("\n")
+    groups = desktop.outline().tab_groups()
+    drawn = List.filled_by(height, y => line(screen, groups, y, :unicode)).join("\n")
     is_marked = drawn.contains("╔") or drawn.contains("█")
     if screen.unseen_focus() is some(window) {
       expect window == desktop.focused() and not is_marked
@@ -168,9 +181,10 @@ test "the styles match cell for cell, but for the focused window's label" (
   for key in keyboard.parse(each("", "oovoto", "oooooooooo")) + keys {
     desktop.press(key)
     screen = desktop.screen(extent)
+    groups = desktop.outline().tab_groups()
     for y in 0..height {
-      drawn = line(screen, y, :ascii).char_list()
-      wanted = line(screen, y, :unicode).char_list().map(in_ascii)
+      drawn = line(screen, groups, y, :ascii).char_list()
+      wanted = line(screen, groups, y, :unicode).char_list().map(in_ascii)
       expect drawn.size == wanted.size
       for x, cell in drawn {
         if cell == wanted[x] { continue }
@@ -209,7 +223,8 @@ test "an ASCII picture has one star, or else its focus is named" (
   for key in keyboard.parse(each("oovoto", "otoh vooo l sooo", "oooooooooo")) + keys {
     desktop.press(key)
     screen = desktop.screen(Extent { width, height })
-    stars = List.filled_by(height, y => line(screen, y, :ascii).count("*")).sum()
+    groups = desktop.outline().tab_groups()
+    stars = List.filled_by(height, y => line(screen, groups, y, :ascii).count("*")).sum()
     if unmarked_focus(screen, :ascii) is some(unmarked) {
       expect unmarked.window == desktop.focused()
       expect stars == if unmarked.lack is :frame { 1 } else { 0 }

@@ -80,7 +80,12 @@ pub fn groups(outline: Outline, extent: Extent) -> List<PlacedGroup> {
 }
 
 // Returns the member's windows.
-fn place(outline: Outline, member: Member, rect: Rect, edit placed: List<PlacedGroup>) -> List<Window> {
+fn place(
+  outline: Outline,
+  member: Member,
+  rect: Rect,
+  edit placed: List<PlacedGroup>,
+) -> List<Window> {
   group = match member {
     :window(window) => return [window]
     :group(position) => outline.groups[position]

@@ -12,11 +12,11 @@ pub fn play(keys: [Keystroke], extent: Extent, style: Style) -> Bool {
   var cores = Pair.after([]), have_differed = false
   for at, key in keys {
     cores.press([key])
-    screens = cores.screens(extent)
+    (screens, outlines) = (cores.screens(extent), cores.outlines())
     if at > 0 { Console.print("") }
     Console.print("After {key_name(keys, at)}:")
-    print_screens(screens, style)
-    print_outlines(cores.outlines())
+    print_screens(screens, outlines, style)
+    print_outlines(outlines)
     if screens.differ() { have_differed = true }
   }
 
@@ -88,10 +88,10 @@ fn explain(keys: [Keystroke], extent: Extent, style: Style) {
   }
 
   Console.print("Before the last key:")
-  print_screens(cores.screens(extent), style)
+  print_screens(cores.screens(extent), cores.outlines(), style)
   cores.press([keys[last]])
   Console.print("After {key_name(keys, last)}:")
-  print_screens(cores.screens(extent), style)
+  print_screens(cores.screens(extent), cores.outlines(), style)
   print_outlines(cores.outlines())
 }
 
@@ -99,11 +99,14 @@ fn key_name(keys: [Keystroke], at: Int) -> Text {
   "key {at + 1}, {keys[at].letter} ({keys[at].meaning})"
 }
 
-// Draws one picture if the screens are the same, and otherwise two, side by side.
-fn print_screens(screens: Both<Screen>, style: Style) {
+// Draws the new core's picture if the screens are the same, and otherwise both, side by side.
+fn print_screens(screens: Both<Screen>, outlines: Both<Outline>, style: Style) {
   extent = screens.older.extent
+  new_tabs = outlines.newer.tab_groups()
   if not screens.differ() {
-    for y in 0..extent.height { Console.print("  {picture.line(screens.newer, y, style)}") }
+    for y in 0..extent.height {
+      Console.print("  {picture.line(screens.newer, new_tabs, y, style)}")
+    }
 
     if picture.unmarked_focus(screens.newer, style) is some(unmarked) {
       Console.print("  Window {unmarked.window} has focus, but {unmarked.lack.words}.")
@@ -112,11 +115,12 @@ fn print_screens(screens: Both<Screen>, style: Style) {
     return
   }
 
+  old_tabs = outlines.older.tab_groups()
   Console.print("  {"old".pad_end(extent.width + 4)}new")
   for y in 0..extent.height {
-    Console.print(
-      "  {picture.line(screens.older, y, style)}    {picture.line(screens.newer, y, style)}"
-    )
+    left = picture.line(screens.older, old_tabs, y, style)
+    right = picture.line(screens.newer, new_tabs, y, style)
+    Console.print("  {left}    {right}")
   }
 
   print_unmarked_focus("old", screens.older, style)

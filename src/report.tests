@@ -175,3 +175,28 @@ test "each core's frames list just the tabs of groups that begin at their corner
     }
   }
 }
+
+// The top line of what's drawn if the old core has the first keys' tree, and the new the second's.
+fn top_line(was: Str, now: Str) -> Text {
+  (older, newer) = (Pair.after(keyboard.parse(was)), Pair.after(keyboard.parse(now)))
+  extent = Extent { width: 10, height: 2 }
+  print_screens(
+    Both { older: older.newer.screen(extent), newer: newer.newer.screen(extent) },
+    Both { older: older.newer.outline(), newer: newer.newer.outline() },
+    :ascii,
+  )
+  top = Console.print.calls.first_where(call => call.args.t.has('+')) else panic("no frame")
+  top.args.t.trim()
+}
+
+test "each picture follows its own tree, and one that stands for both follows the new one" {
+  // Both give the same screen, from tabs(row(1 4) row(2 3)) and row(tabs(1 2) tabs(4 3)).
+  (one_group, two_groups) = ("otosohhso h", "ooohhtlH ltoH hh")
+  (was, now, top) = each(
+    (one_group, two_groups, "+1/2++1/2+"),
+    (two_groups, one_group, "+1/2++---+"),
+    ("otosohhso", two_groups, "+1/2++---+    +1/2++1/2+"),
+    (two_groups, "otosohhso", "+1/2++1/2+    +1/2++---+"),
+  )
+  expect top_line(was, now) == top
+}

@@ -24,7 +24,8 @@ pub fn Pane.has_cells(self) -> Bool { @rect.width > 0 and @rect.height > 0 }
 // Panes come from C, about which nothing is proved, so a Screen is only made by checking them.
 //
 // They're in order of their top left corners, and those that share a corner are in the order of
-// their tabs. So two Screens are equal if they look the same, whichever trees they came from.
+// their tabs. So two Screens are equal if their windows are placed alike, whichever trees they came
+// from.
 pub type Screen { pub readonly extent: Extent, pub readonly panes: List<Pane> }
   claim @panes.is_empty() or tiles(@panes, @extent)
   claim @panes.is_empty() or shows_one_focus(@panes)
