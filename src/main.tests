@@ -583,6 +583,23 @@ test "habits refuses for the first reason that applies" with scenarios {
   })
 }
 
+test "a comment that follows a byte-order mark in joined files isn't a habit" with scenarios {
+  habits = "\u{feff}glance: hl\r\n\u{feff}# push down: J k\r\n\u{feff}\r\n"
+    + "\u{feff}\u{feff}# my keys\r\n\u{feff}open: o\u{feff}"
+  stdout = "glance: same within 6 keys\nopen: same within 6 keys\n"
+  with_tool(() => {
+    expect run_habits(habits, "--depth 6") == CommandResult { stdout }
+  })
+}
+
+test "a byte-order mark doesn't hide a repeated name" with scenarios {
+  habits = "\u{feff}glance: hl\r\n\u{feff}\r\n\u{feff}glance: hl\r\n"
+  stderr = "samekeys: line 3: an earlier habit has the same name\n"
+  with_tool(() => {
+    expect run_habits(habits, "--depth 3") == CommandResult { exit_code: 2, stderr }
+  })
+}
+
 test "habits refuses a file that it can't read" with scenarios {
   with_tool(() => {
     write_file("latin.txt", concat(["caf", [0xe9], ": x"]))
