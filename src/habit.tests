@@ -30,3 +30,45 @@ test "the first bad line is named, counting those that are skipped" {
 test "any text is either read or refused" (text: Text) {
   _ = parse_file(text) catch _ { return }
 }
+
+table Line    | content: Str {
+  glance      | "glance: hl\n"
+  windows     | " push down : J k\r\n"
+  accented    | "\u{a0}à côté: l\n"
+  comment     | "# close: x\n"
+  remark      | "  # mine\r\n"
+  blank       | "\n"
+  unfinished  | "sink: J"
+  unknown_key | "quit: q\n"
+  no_name     | ": x\n"
+  no_keys     | "close:\n"
+}
+
+type Reading = habits(List<Habit>) | bad_line(BadLine) | no_habits
+
+fn reading_of(text: Str) -> Reading {
+  habits = parse_file(text) catch e {
+    return match e {
+      BadLine(line) => :bad_line(line)
+      NoHabits(_) => :no_habits
+    }
+  }
+
+  :habits(habits)
+}
+
+test "byte-order marks change neither the habits nor the refusal, wherever they stand" (
+  lines: List<Line>,
+) {
+  text = lines.map(line => line.content).join("")
+  wanted = reading_of(text)
+  var at = 0, all_marked = ""
+  for letter in text.chars {
+    expect reading_of("{text[..at]}\u{feff}{text[at..]}") == wanted
+    all_marked.add("\u{feff}{letter}\u{feff}")
+    at += letter.utf8_size()
+  }
+
+  expect reading_of(all_marked) == wanted
+  expect reading_of("{text}\u{feff}\u{feff}") == wanted
+}
