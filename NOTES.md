@@ -18,6 +18,7 @@ None.
 12. A picture is the same size with and without `--ascii`, and each window is in the same place. The option changes no verdict, count, sequence of keys, tree or exit code.
 13. Nothing that `--ascii` draws or says appears in a report without it.
 14. A frame never lists tabs unless a tab group really begins at its top left corner.
+15. Adding byte-order marks to a file of habits, or taking them out, changes no report or exit code.
 
 ## Other rules
 - Where the old core breaks a rule, the new one follows the rule, and the command reports the difference. Everywhere else the old core's behavior is kept.
@@ -28,7 +29,7 @@ None.
 - `find` refuses a search if `--keys` has no `o` and no window is open at the end of any `--after`, whatever `--depth` and `--show` are. It prints nothing, says on standard error how to get a window, and exits with 2. Every other search runs, even at `--depth 0`.
 - `habits` presses each habit after every fair lead-up, and compares only at its end. A lead-up is fair if it ends with the same tree and memory in both cores, even if they parted on the way. `--keys` and `--depth` don't limit a habit's own keys. Of the shortest lead-ups that earn a verdict, the first in the order of `--keys` is named.
 - `habits` refuses, in this order: a file that can't be read or has no habits, the first bad line, a search that `find` would refuse even if a habit opens a window, and a search with no fair lead-up. A command line that can't be parsed, such as `--keys q`, is refused before the file is read.
-- A file of habits that isn't UTF-8 can't be read, and a byte-order mark is ignored. Any Unicode white space counts as a space. Names are compared exactly, so `Close` and `close` are two habits. A `#` only begins a comment at the start of a line.
+- A file of habits that isn't UTF-8 can't be read. Any Unicode white space counts as a space. Names are compared exactly, so `Close` and `close` are two habits. A `#` only begins a comment at the start of a line.
 - Without `--ascii`, a focused window whose number would fill all of its cells is drawn wholly in `█`, without its number.
 - With `--ascii`, a focused window that has no room for both its star and its number gets the star alone. A frame that's two cells wide has room for neither, and stays whole. To keep rule 8, a line then says "Window 2 has focus, but no room for a star.", placed like the one for a window with no cells.
 - A group divides its space evenly, and its tab strip takes none. On a small screen a window can get no cells, and isn't drawn. A side is 1 to 65,535 cells, as a terminal's is.

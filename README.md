@@ -66,7 +66,7 @@ The focused window has a star before its number, or just the star if both won't 
 
 ## Checking your habits
 
-`habits FILE` gives a verdict on each short run of keys that you press in any layout. It takes `find`'s options, with the same defaults. The file has a name, a colon and some keys on each line. Blank lines are skipped, as are those that begin with `#`.
+`habits FILE` gives a verdict on each short run of keys that you press in any layout. It takes `find`'s options, with the same defaults. The file has a name, a colon and some keys on each line. Blank lines are skipped, as are those that begin with `#`. The file is read as if every byte-order mark (U+FEFF) had been taken out, and its lines keep their numbers.
 
     $ cat mine.txt
     push down: J k
@@ -139,4 +139,5 @@ Both searches skip a state of the cores that they've seen before. So their proof
 - A picture puts each window in its place, with the right number and tabs. The tabs are compared with a plain layout of that core's tree. Only the focused window gets a double frame or `█`.
 - `--ascii` leaves the rest of a report as it was, and the rest is ASCII, apart from the names of habits.
 - Reading the command line and the file of habits, and which letter is which key.
+- Byte-order marks change nothing, wherever they stand in a file of habits.
 - Printing the reports, with their pictures and the lines under them, and that exit codes 0 and 1 match what was found.

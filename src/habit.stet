@@ -16,9 +16,13 @@ pub table Mistake | message: LogLine {
 pub data BadLine { number: Int, mistake: Mistake }
 pub data NoHabits {}
 
+// Some editors begin a file with this, so joining files or pasting can put one anywhere.
+const byte_order_mark = "\u{feff}"
+
 pub fn parse_file(text: Str) -> List<Habit> {
+  unmarked = text.replace(byte_order_mark, "")
   var habits = List<Habit>(), names = Set<Text>()
-  for at, line in text.lines() {
+  for at, line in unmarked.lines() {
     content = unicode.trim(line)
     if content.is_empty() or content.starts_with("#") { continue }
 
