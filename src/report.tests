@@ -155,15 +155,22 @@ fn wanted_strip(pane: Pane, tabs: [Pane]) -> Text {
   forms.first_where(form => form.size <= pane.rect.width - 2) else ""
 }
 
+// Random keys seldom reach these from an empty screen.
+table Start   | letters: Str {
+  like_splits | "otosohhso"
+  nested      | "otovohvoto"
+  crowded     | "otoh vooo l sooo"
+  parted      | "otosohhsoJk"
+}
+
 test "each core's frames list just the tabs of groups that begin at their corners" (
+  start: Start,
   later: List<Keystroke>,
   width: Cramped,
   height: Cramped,
   style: Style,
 ) {
-  // These have like splits in two tabs, splits that crowd a window out, and cores that have parted.
-  start = each("otosohhso", "otovohvoto", "otoh vooo l sooo", "otosohhsoJk")
-  keys = keyboard.parse(start) + later
+  keys = keyboard.parse(start.letters) + later
   extent = Extent { width: width * each(1, 7), height }
   var cores = Pair.after([])
   for at, printed in printed_by_play(keys, extent, style) {
