@@ -3,11 +3,11 @@ part truth
 
 import ./habit { Habit }
 import ./keyboard { Keystroke }
-import ./lead_up { Walk }
 import ./pair { Pair, Snapshot }
 import ./screen { Extent }
 import ./search { NoWindows, Search }
-import ./trial { Machine, Trial, none_is_missed }
+import ./trial { Machine, Trial }
+import ./walk { Walk, are_real, explains_trials, misses_nothing, try_keys }
 
 // How a habit leaves the two cores.
 pub table Outcome | severity: Int | words: Str {
@@ -23,14 +23,14 @@ pub data Ruling { habit: Habit, outcome: Outcome = :same, lead_up: List<Keystrok
 // No habit was ever pressed, so calling one the same would mean nothing.
 pub data NoFairLeadUp {}
 
-// The search's sequences are the lead-ups.
+// Walks through the search's sequences, which are the lead-ups, until every habit differs.
 pub fn judge(search: Search, habits: [Habit]) -> List<Ruling> {
   claim if succeeds { result.map(ruling => ruling.habit) == habits }
 
   // Each verdict is true, whatever the other habits are.
   claim if succeeds {
     every cores: Machine, effects: Effects {
-      if explains_lead_ups(cores) and explains_habits(effects) {
+      if explains_trials(cores) and explains_habits(effects) {
         every ruling in result { ruling.is_true(search, cores, effects) }
       }
     }
@@ -39,21 +39,24 @@ pub fn judge(search: Search, habits: [Habit]) -> List<Ruling> {
   // It refuses what `find` does, and otherwise just when no lead-up is fair.
   claim (fails NoWindows) == not search.can_have_a_window()
   claim every cores: Machine {
-    if explains_lead_ups(cores) and (succeeds or fails NoFairLeadUp) {
+    if explains_trials(cores) and (succeeds or fails NoFairLeadUp) {
       succeeds == any keys: List<Keystroke> { is_fair(search, cores, keys) }
     }
   }
 
   claim before Pair.after(keys) { keys == search.start }
   claim before Snapshot.preview(_, _, extent) { extent == search.extent }
+  claim before try_keys(_, _, aspect, _) { aspect is :outlines }
 
-  var walk = Walk(search.origin(), search.keys)
+  var walk = Walk(search.origin(), search.keys, :outlines)
   var rulings = habits.map(habit => Ruling { habit }), was_any_fair = false
   loop {
-    invariant walk.alphabet == search.keys and walk.length <= search.depth
-    invariant every tried in walk.log { lead_up.try_lead_up returned (tried) }
+    invariant walk.alphabet == search.keys
+      and walk.aspect is :outlines
+      and walk.length <= search.depth
+    invariant are_real(walk.log)
     invariant was_any_fair
-      == any tried in walk.log { tried.verdict is :agreed and tried.keys.size < walk.length }
+      == any tried in walk.log { was_fair(tried) and tried.keys.size < walk.length }
 
     invariant every effects: Effects {
       if explains_habits(effects) {
@@ -61,15 +64,15 @@ pub fn judge(search: Search, habits: [Habit]) -> List<Ruling> {
       }
     }
 
-    if walk.latest.any(tried => tried.verdict is :agreed) { was_any_fair = true }
+    if walk.latest.any(was_fair) { was_any_fair = true }
     revise_all(edit rulings, walk, search.extent)
-    if walk.length == search.depth or walk.latest.is_empty() { break }
+    if search.is_covered_by(walk) { break }
     if was_any_fair and rulings.all(ruling => ruling.outcome is :differs) { break }
-    walk.lengthen()
+    walk = walk.lengthened()
   }
 
   prove every cores: Machine {
-    if explains_lead_ups(cores) {
+    if explains_trials(cores) {
       was_any_fair == any keys: List<Keystroke> { is_fair(search, cores, keys) }
     }
   } by {
@@ -77,7 +80,7 @@ pub fn judge(search: Search, habits: [Habit]) -> List<Ruling> {
   }
 
   prove every cores: Machine, effects: Effects {
-    if explains_lead_ups(cores) and explains_habits(effects) {
+    if explains_trials(cores) and explains_habits(effects) {
       every ruling in rulings { ruling.is_true(search, cores, effects) }
     }
   } by {
@@ -89,6 +92,9 @@ pub fn judge(search: Search, habits: [Habit]) -> List<Ruling> {
   if not was_any_fair { fail NoFairLeadUp {} }
   rulings
 }
+
+// This lead-up left both cores with the same tree and memory.
+fn was_fair(tried: Trial) -> Bool { tried.comparison is :equal }
 
 fn revise_all(edit rulings: List<Ruling>, walk: Walk, extent: Extent) {
   claim rulings.size == (old rulings).size
@@ -114,7 +120,7 @@ fn Ruling.revise(edit self, walk: Walk, extent: Extent) {
     }
 
     if @outcome is :differs { return }
-    if tried.verdict is not :agreed { continue }
+    if not was_fair(tried) { continue }
 
     outcome = try_habit(walk.origin, tried, @habit.keys, extent)
     if outcome.severity > @outcome.severity {

@@ -1,12 +1,14 @@
-// What a search learns from each key sequence, and why the few that it tries speak for the rest.
+// What a walk learns from each key sequence, and why the few that it tries speak for the rest.
 import ./keyboard { Keystroke }
 
-// `find` compares the cores' screens, and a walk through lead-ups compares their trees and
-// memories. Neither compares them again for a state that's `repeated`.
-pub type Verdict = repeated | agreed | differed
-pub data Trial { keys: List<Keystroke>, state: Text, verdict: Verdict }
+// Whether the two cores were equal in the aspect that the walk compares. That's `skipped` for a
+// state that an earlier sequence reached.
+pub type Comparison = skipped | equal | unequal
 
-// Nothing is proved about C, so the search's claims are about any two cores whose state decides
+// Only proofs need a trial's state, and a second copy of each would take a lot of memory.
+pub data Trial { keys: List<Keystroke>, state: ProofOnly<Text>, comparison: Comparison }
+
+// Nothing is proved about C, so the searches' claims are about any two cores whose state decides
 // whether they differ, and which state each key leads to.
 pub spec data Machine {
   start: Text,
@@ -23,13 +25,14 @@ pub spec fn Machine.differs_after(self, keys: [Keystroke]) -> Bool { @differing.
 
 pub spec fn Machine.explains(self, trial: Trial) -> Bool {
   trial.state == @after(trial.keys)
-    and (trial.verdict is :repeated or (trial.verdict is :differed) == @differing.has(trial.state))
+    and (trial.comparison is :skipped
+      or (trial.comparison is :unequal) == @differing.has(trial.state))
 }
 
 // The cores were compared in this state after `length` keys or fewer.
 pub spec fn was_compared(trials: [Trial], state: Text, length: Int) -> Bool {
   any trial in trials {
-    trial.state == state and trial.verdict is not :repeated and trial.keys.size <= length
+    trial.state == state and trial.comparison is not :skipped and trial.keys.size <= length
   }
 }
 
@@ -43,7 +46,7 @@ pub spec fn was_tried(trials: [Trial], keys: [Keystroke]) -> Bool {
 // Each key was tried from each state that was first reached in fewer than `length` keys.
 pub spec fn is_explored(trials: [Trial], alphabet: [Keystroke], length: Int) -> Bool {
   was_tried(trials, []) and every trial in trials {
-    if trial.verdict is not :repeated and trial.keys.size < length {
+    if trial.comparison is not :skipped and trial.keys.size < length {
       every key in alphabet { was_tried(trials, trial.keys + [key]) }
     }
   }

@@ -9,10 +9,6 @@ spec fn Effects.of(self, state: Text, keys: [Keystroke]) -> Outcome {
   @outcomes.get((state, keys)) else :same
 }
 
-spec fn explains_lead_ups(cores: Machine) -> Bool {
-  every lead_up.try_lead_up returned tried { cores.explains(tried) }
-}
-
 spec fn explains_habits(effects: Effects) -> Bool {
   every try_habit(_, tried, keys) returned outcome { outcome == effects.of(tried.state, keys) }
 }
@@ -20,6 +16,9 @@ spec fn explains_habits(effects: Effects) -> Bool {
 spec fn is_fair(search: Search, cores: Machine, keys: [Keystroke]) -> Bool {
   search.allows(keys) and not cores.differs_after(keys)
 }
+
+// The lead-ups' walk compares outlines, so this is the sign of a fair one among those it tried.
+spec fn had_equal_outlines(tried: Trial) -> Bool { tried.comparison is :equal }
 
 // The lead-up that's named is fair and has this outcome. No fair one has a worse outcome, and no
 // shorter one has the same.
@@ -41,7 +40,7 @@ spec fn Ruling.is_true(self, search: Search, cores: Machine, effects: Effects) -
 // The same, of just the lead-ups that were tried, up to this length.
 spec fn Ruling.sums_up(self, log: [Trial], length: Int, effects: Effects) -> Bool {
   is_real = any tried in log {
-    tried.verdict is :agreed
+    had_equal_outlines(tried)
       and tried.keys == @lead_up
       and effects.of(tried.state, @habit.keys) == @outcome
   }
@@ -52,7 +51,7 @@ spec fn Ruling.sums_up(self, log: [Trial], length: Int, effects: Effects) -> Boo
 
 spec fn Ruling.outranks(self, tried: Trial, effects: Effects) -> Bool {
   other = effects.of(tried.state, @habit.keys)
-  tried.verdict is not :agreed
+  not had_equal_outlines(tried)
     or other.severity < @outcome.severity
     or (other == @outcome and @lead_up.size <= tried.keys.size)
 }
@@ -66,21 +65,20 @@ spec fn Ruling.catches_up(self, earlier: Ruling, walk: Walk) -> Bool {
   }
 }
 
-// Each fair lead-up ends in a state that a fair trial reached, in no more keys. A walk that has run
-// out of new states has covered every length.
+// Each fair lead-up ends in a state that a fair trial reached, in no more keys.
 proof fn fair_ones_are_tried(walk: Walk, search: Search, cores: Machine) {
   require walk.alphabet == search.keys, every tried in walk.log { cores.explains(tried) }
   claim every keys: List<Keystroke> {
     if is_fair(search, cores, keys) and (keys.size <= walk.length or walk.latest.is_empty()) {
       any tried in walk.log {
-        tried.verdict is :agreed
+        had_equal_outlines(tried)
           and tried.state == cores.after(keys)
           and tried.keys.size <= keys.size
       }
     }
-  } by {
-    none_is_missed(walk.log, walk.alphabet, keys.size, cores, keys)
   }
+
+  misses_nothing(walk)
 }
 
 // A ruling is final once there are no more lead-ups, or its habit differs.
