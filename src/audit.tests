@@ -25,19 +25,19 @@ test "a longer lead-up that differs outranks a shorter one that parts unseen" {
   expect ruled("", "ost", 5, "J") == (:differs, "o t o s o")
 }
 
-test "ties go by the order of the keys" {
+test "of equally short lead-ups, a verdict names the first in the order of the keys" {
   expect ruled("", "ost", 5, "Jk") == (:differs, "o o s o")
   expect ruled("", "tso", 5, "Jk") == (:differs, "o o t o")
 }
 
 test "a habit is only compared at its end" { expect ruled("ooso", "", 0, "Jkl") == (:same, "") }
 
-test "it ends when it runs out of states, or every habit differs" {
+test "judging habits ends when the states run out, or every habit differs" {
   expect ruled("ooo", "hl", 1_000_000_000, "x") == (:same, "")
   expect ruled("", "os", 1_000_000_000, "Jk") == (:differs, "o o s o")
 }
 
-test "it refuses if no lead-up has a window, or none is fair" {
+test "habits aren't judged if no lead-up has a window, or none is fair" {
   expect ruled("", "hjkl", 8, "to") fails NoWindows {}
   expect ruled("oosoJ", "kl", 1, "hl") fails NoFairLeadUp {}
 }
@@ -88,7 +88,7 @@ fn by_brute_force(search: Search, fair: [List<Keystroke>], habit: Habit) -> Ruli
   Ruling { habit, outcome: :parts_unseen, lead_up }
 }
 
-test "it rules as trying every lead-up does" {
+test "habits get the verdicts that trying every lead-up gives" {
   set_time_limit(120s)
   (start, keys, depth) = each(("", "tso", 6), ("oo", "ohsx", 4), ("oosoJ", "klxo", 4))
   size = each(extent, Extent { width: 1, height: 1 })
@@ -96,7 +96,7 @@ test "it rules as trying every lead-up does" {
   expect_as_brute_force(search, habits_of("x Jk hl xx J soJk Jxolo Jk"))
 }
 
-test "it does so for any start, keys and habits" (
+test "verdicts match trying every lead-up, for any start, keys and habits" (
   earlier: List<Keystroke>,
   keys: List<Keystroke>,
   own: (Keystroke, List<Keystroke>),

@@ -46,7 +46,7 @@ fn tree_after(letters: Str) -> Text {
   desktop.outline().describe()
 }
 
-test "a window swaps, enters a group or leaves one" {
+test "in the new core, a moved window swaps, enters a group or leaves one" {
   expect tree_after("H") == "row()"
   expect tree_after("oooH") == "row(1 *3 2)"
   expect tree_after("oooL") == "row(1 2 *3)"
@@ -57,11 +57,11 @@ test "a window swaps, enters a group or leaves one" {
   expect tree_after("oovoo H") == "row(1 *4 column(2 *3))"
 }
 
-test "closing stays in the group, though a window outside it was used later" {
+test "closing keeps focus in the group, though a window outside it was used later" {
   expect tree_after("oovohl x") == "row(1 *2)"
 }
 
-test "neither of the old core's faults is here" {
+test "the new core has neither of the old core's faults" {
   expect tree_after("ovoso Lh") == "row(*column(1 *2) 3)"
   expect tree_after("ovosoo kj Lh") == "row(*column(*1 row(2 *3)) 4)"
 }
@@ -89,12 +89,15 @@ table Start | letters: Str {
   large     | "ooovootoosoovoo hhhhhhhh vootoso kk"
 }
 
-test "each key does what it does in the old core" (start: Start, keys: List<Keystroke>) {
+test "each key of a random sequence does what it does in the old core" (
+  start: Start,
+  keys: List<Keystroke>,
+) {
   var desktop = Desktop()
   for key in keyboard.parse(start.letters) + keys { expect_same_step(edit desktop, key) }
 }
 
-test "so does each key of every short sequence" {
+test "each key of every short sequence does what it does in the old core" {
   set_time_limit(120s)
   var desktops = Set.of([Desktop()])
   for _ in 0..7 {

@@ -1,8 +1,8 @@
-fn listed(text: Str) -> List<Text> {
+fn habits_read_from(text: Str) -> List<Text> {
   parse_file(text).map(habit => "{habit.name}={keyboard.spell(habit.keys)}")
 }
 
-test listed {
+test habits_read_from {
   "push down: J k\nclose: x\nglance: hl\n"        => ["push down=J k", "close=x", "glance=h l"]
   "# a: q\r\n \r\n\t sink :\tJ\r\n  # b\r\nc:x"   => ["sink=J", "c=x"]
   "settle #2: l"                                  => ["settle #2=l"]
@@ -27,7 +27,7 @@ test "the first bad line is named, counting those that are skipped" {
   expect parse_file("# mine\nglance: hl\n\n{line}\nalso bad\n") fails BadLine { number: 4, mistake }
 }
 
-test "any text is either read or refused" (text: Text) {
+test "any text is either read as habits or refused" (text: Text) {
   _ = parse_file(text) catch _ { return }
 }
 

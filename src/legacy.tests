@@ -7,9 +7,9 @@ fn core_after(letters: Str) -> OldCore {
   core
 }
 
-fn tree_after(letters: Str) -> Text { core_after(letters).outline().describe() }
+fn old_tree_after(letters: Str) -> Text { core_after(letters).outline().describe() }
 
-test tree_after {
+test old_tree_after {
   ""       => "row()"
   "v"      => "row()"
   "ooo"    => "row(1 2 *3)"
@@ -20,7 +20,7 @@ test tree_after {
 }
 
 // Lists the visible windows on a screen whose sides don't divide evenly.
-fn rectangles_after(letters: Str) -> Text {
+fn old_rectangles_after(letters: Str) -> Text {
   panes = core_after(letters).panes(Extent { width: 10, height: 7 })
   panes
     .filter(pane => pane.is_visible)
@@ -31,7 +31,7 @@ fn rectangles_after(letters: Str) -> Text {
     .join(" ")
 }
 
-test rectangles_after {
+test old_rectangles_after {
   ""      => ""
   "o"     => "1:10x7+0+0"
   "ooo"   => "1:3x7+0+0 2:3x7+3+0 3:4x7+6+0"
@@ -39,37 +39,37 @@ test rectangles_after {
   "otoso" => "2:5x7+0+0 3:5x7+5+0"
 }
 
-test "focus goes to the neighbor, and stops at the edge" {
-  expect tree_after("oooh") == "row(1 *2 3)"
-  expect tree_after("oooljk") == "row(1 2 *3)"
-  expect tree_after("otooh") == "tabs(1 *2 3)"
-  expect tree_after("oovook hl") == "row(1 *column(2 *3 4))"
+test "in the old core, focus goes to the neighbor, and stops at the edge" {
+  expect old_tree_after("oooh") == "row(1 *2 3)"
+  expect old_tree_after("oooljk") == "row(1 2 *3)"
+  expect old_tree_after("otooh") == "tabs(1 *2 3)"
+  expect old_tree_after("oovook hl") == "row(1 *column(2 *3 4))"
 }
 
-test "a window swaps, enters a group or leaves one" {
-  expect tree_after("oooH") == "row(1 *3 2)"
-  expect tree_after("oooL") == "row(1 2 *3)"
-  expect tree_after("oooK") == "column(*3 row(1 *2))"
-  expect tree_after("oovokh L") == "column(2 *1 3)"
-  expect tree_after("ootohh L") == "tabs(*1 2 3)"
-  expect tree_after("oovoo H") == "row(1 *4 column(2 *3))"
+test "in the old core, a moved window swaps, enters a group or leaves one" {
+  expect old_tree_after("oooH") == "row(1 *3 2)"
+  expect old_tree_after("oooL") == "row(1 2 *3)"
+  expect old_tree_after("oooK") == "column(*3 row(1 *2))"
+  expect old_tree_after("oovokh L") == "column(2 *1 3)"
+  expect old_tree_after("ootohh L") == "tabs(*1 2 3)"
+  expect old_tree_after("oovoo H") == "row(1 *4 column(2 *3))"
 }
 
-test "closing focuses the nearest window that was used, and cleans up" {
-  expect tree_after("oxx") == "row()"
-  expect tree_after("oovx") == "row(*1)"
-  expect tree_after("oovohl x") == "row(1 *2)"
-  expect tree_after("oovoh x") == "column(2 *3)"
+test "in the old core, closing focuses the nearest window that was used, and cleans up" {
+  expect old_tree_after("oxx") == "row()"
+  expect old_tree_after("oovx") == "row(*1)"
+  expect old_tree_after("oovohl x") == "row(1 *2)"
+  expect old_tree_after("oovoh x") == "column(2 *3)"
 }
 
-test "kept fault: a window is forgotten when its group is dissolved" {
+test "the old core keeps its fault: a window is forgotten when its group is dissolved" {
   // Window 2 was used after window 1.
-  expect tree_after("ovoso L") == "row(column(*1 2) *3)"
+  expect old_tree_after("ovoso L") == "row(column(*1 2) *3)"
 }
 
-test "kept fault: a group stays recent for a window that has left it" {
+test "the old core keeps its fault: a group stays recent for a window that has left it" {
   // Window 1 was used after window 3.
-  expect tree_after("ovosoo kj L") == "row(column(1 *row(2 *3)) *4)"
+  expect old_tree_after("ovosoo kj L") == "row(column(1 *row(2 *3)) *4)"
 }
 
 test "the old core covers any screen, and has one focus" (keys: List<Keystroke>, extent: Extent) {

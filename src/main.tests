@@ -24,7 +24,7 @@ test "a core that leaves a gap stops the command with 3" with scenarios {
   })
 }
 
-test "so does either core if it lays out no windows, or drops or repeats a hidden one"
+test "a core that lays out no windows, or drops or repeats a hidden one, stops find with 3"
     with scenarios {
   rect = Rect { x: 0, y: 0, width: 36, height: 9 }
   behind = Pane { window: 1, rect, is_visible: false, has_focus: false }

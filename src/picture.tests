@@ -38,7 +38,7 @@ test "windows are drawn from left to right, and only the one with tabs lists the
     """
 }
 
-test "a crowded tab is listed once" {
+test "a tab whose split leaves some windows no cells is listed once" {
   // Both have two tabs, and the first is a split in which window 1 gets no cells.
   expect draw("otoh vooooooooo l", 13, 9).lines()[0] == "╔══ 3 [2] ══╗"
   expect draw("otoh sooooo l", 5, 3).lines()[0] == "╔2/2╗"
@@ -50,11 +50,11 @@ test "nested tab groups make one list only if they begin at the same corner" {
   expect draw("otosohhso t", 26, 2).lines()[0] == "┌── [1] 2 ──┐╔═══════════╗"
 }
 
-test "the short form counts only the tabs that are listed" {
+test "a tab strip's short form counts only the tabs that are listed" {
   expect draw("otosohhso to", 10, 2).lines()[0] == "┌1/2┐╔2/2╗"
 }
 
-test "an empty screen, and windows with little or no room" {
+test "an empty screen is dotted, and a small window is drawn with as much as fits" {
   expect draw("", 3, 2) == "···\n···"
   expect draw("otooh", 7, 2) == "╔═2/3═╗\n╚══2══╝"
   expect draw("oo", 6, 1) == "░1░█2█"
@@ -71,7 +71,11 @@ test "a focused window loses its number only if that would fill it" {
   expect draw("o", 1, 2) == "█\n1"
 }
 
-test "every line is as wide as the screen" (keys: List<Keystroke>, width: u8, height: u8) {
+test "every line of a picture is as wide as the screen" (
+  keys: List<Keystroke>,
+  width: u8,
+  height: u8,
+) {
   lines = lines_after(keyboard.parse("oovoto") + keys, width, height, each(Style.all))
   expect lines.all(text => text.char_count() == width)
 }
@@ -144,12 +148,12 @@ test "in ASCII every frame is alike, and a star marks the focus but not its tab"
     """
 }
 
-test "an empty screen and thin windows in ASCII" {
+test "in ASCII an empty screen is filled with dots, and a thin window with colons" {
   expect draw("", 3, 2, :ascii) == "...\n..."
   expect draw("oo", 13, 1, :ascii) == "::1:::::*2:::"
 }
 
-test "the number gives way to the star, and the frame doesn't" {
+test "in ASCII a window's number gives way to its star, and its frame doesn't" {
   expect draw("oo", 4, 1, :ascii) == "1:*2"
   expect draw("oo", 2, 1, :ascii) == "1*"
   expect draw("oo", 2, 3, :ascii) == "::\n1*\n::"
@@ -171,7 +175,7 @@ table in_ascii(cell: Char) -> Char {
   else       => cell
 }
 
-test "the styles match cell for cell, but for the focused window's label" (
+test "ASCII and Unicode pictures match cell for cell, but for the focused window's label" (
   keys: List<Keystroke>,
   width: Cramped,
   height: Cramped,
@@ -197,13 +201,13 @@ test "the styles match cell for cell, but for the focused window's label" (
   }
 }
 
-fn unmarked_after(letters: Str, width: Cells, style: Style) -> Unmarked? {
+fn unmarked_focus_after(letters: Str, width: Cells, style: Style) -> Unmarked? {
   var desktop = Desktop()
   for key in keyboard.parse(letters) { desktop.press(key) }
   unmarked_focus(desktop.screen(Extent { width, height: 3 }), style)
 }
 
-test unmarked_after {
+test unmarked_focus_after {
   "", 2, :ascii      => none
   "o", 1, :ascii     => Unmarked { window: 1, lack: :frame }
   "o", 1, :unicode   => Unmarked { window: 1, lack: :frame }

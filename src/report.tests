@@ -5,18 +5,21 @@ fn screen_after(letters: Str) -> Screen {
   Pair.after(keyboard.parse(letters)).newer.screen(Extent { width: 8, height: 4 })
 }
 
-fn contrast(was: Str, now: Str) -> List<Text> {
+fn contrasts_after(was: Str, now: Str) -> List<Text> {
   contrasts(Both { older: screen_after(was), newer: screen_after(now) })
 }
 
-test contrast {
+test contrasts_after {
   "oo", "oov"   => []
   "oo", "ooh"   => ["Focus used to be on window 2, and now it's on window 1."]
   "oto", "otoH" => ["The tabs are in another order."]
   "o", "otoh"   => ["Window 2 used to be closed, and now it's a hidden 8x4 at 0,0."]
 }
 
-expect contrast("oo", "ovo").has("Window 2 used to be 4x4 at 4,0, and now it's 8x2 at 0,2.")
+test "a window that has moved is described by its old and new rectangles" {
+  expect contrasts_after("oo", "ovo")
+    .has("Window 2 used to be 4x4 at 4,0, and now it's 8x2 at 0,2.")
+}
 
 test "windows that have no cells aren't called tabs" {
   var cores = Pair.after(keyboard.parse(each("oosoJxolo", "ovovoLxojo")))

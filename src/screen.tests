@@ -26,7 +26,7 @@ test "a hidden window doesn't fill a gap" {
   expect checked([strip(1, 0, 5), hidden(strip(2, 5, 5))]) fails :gap_or_overlap
 }
 
-test "no focus, two and a hidden one are refused" {
+test "a screen is refused if focus is on no window, on two or on a hidden one" {
   expect checked([strip(2, 0, 10)]) fails :wrong_focus
   expect checked([strip(1, 0, 5), Pane { ..strip(2, 5, 5), has_focus: true }]) fails :wrong_focus
   expect checked([hidden(strip(1, 0, 10)), strip(2, 0, 10)]) fails :wrong_focus
@@ -48,14 +48,14 @@ test "a window that's dropped, repeated or made up is refused, even behind a tab
   expect checked([strip(1, 0, 5), strip(1, 5, 5)]) fails :wrong_windows
 }
 
-test "the order of tabs can be seen, and the order of the tree can't" {
+test "screens differ by the order of their tabs, and not by the order of their trees" {
   (left, right) = (strip(1, 0, 5), strip(2, 5, 5))
   tab = hidden(strip(3, 5, 5))
   expect checked([left, right, tab]) == checked([right, tab, left])
   expect checked([left, right, tab]) != checked([left, tab, right])
 }
 
-test "nor can the order of windows that are one above the other" {
+test "screens don't differ by the tree's order of windows that are one above the other" {
   top = Pane { ..strip(1, 0, 10), rect: Rect { x: 0, y: 0, width: 10, height: 2 } }
   bottom = Pane { ..strip(2, 0, 10), rect: Rect { ..top.rect, y: 2 } }
   expect checked([top, bottom]) == checked([bottom, top])

@@ -10,11 +10,11 @@ fn search_of(start: Str, keys: Str, depth: Size) -> Search {
   Search { start: keyboard.parse(start), keys: keyboard.parse(keys), depth, extent }
 }
 
-fn found(start: Str, keys: Str, depth: Size) -> List<Text> {
+fn shortest_differences(start: Str, keys: Str, depth: Size) -> List<Text> {
   search_of(start, keys, depth).run().shortest.map(sequence => keyboard.spell(sequence))
 }
 
-test found {
+test shortest_differences {
   "ovoso", "hL", 1   => []
   "ovoso", "hL", 2   => ["o v o s o L h"]
   "ovoso", "hLLh", 9 => ["o v o s o L h"]
@@ -72,21 +72,23 @@ fn by_brute_force(search: Search) -> List<List<Keystroke>> {
 
 fn expect_as_brute_force(search: Search) { expect search.run().shortest == by_brute_force(search) }
 
-test "it finds what trying every sequence finds" {
+test "a search finds what trying every sequence finds" {
   set_time_limit(120s)
   (start, keys, depth) = each(("", "ovLh", 7), ("oov", "otxhK", 5), ("ovosoo", "hjkL", 4))
   expect_as_brute_force(search_of(start, keys, depth))
 }
 
-test "it does so from any start" (keys: List<Keystroke>) {
+test "a search from any start finds what trying every sequence finds" (keys: List<Keystroke>) {
   start = keyboard.parse("oovoto") + keys.first_items(12)
   expect_as_brute_force(Search { start, keys: Keystroke.all, depth: 2, extent })
 }
 
-test "it does so where only focus, visibility, the order of tabs or rectangles differ" {
+test "a search finds differences in only focus, visibility, the order of tabs or rectangles" {
   start = keyboard.parse(each("ooso", "otoso", "otosoLxolo", "oosoJxolo"))
   size = each(extent, Extent { width: 1, height: 1 })
   expect_as_brute_force(Search { start, keys: Keystroke.all, depth: 2, extent: size })
 }
 
-test "splits may nest 200 deep" { expect found("so".repeat(200), "hx", 1) == [] }
+test "a search may start from splits that nest 200 deep" {
+  expect shortest_differences("so".repeat(200), "hx", 1) == []
+}

@@ -34,7 +34,7 @@ test "play says which window has focus while it has no cells" with scenarios {
   })
 }
 
-test "find says where an unseen focus is before the last key too" with scenarios {
+test "find names a focused window that has no cells before the last key" with scenarios {
   with_tool(() => {
     searched = run_command("find --after oosoK --keys j --width 1 --height 1")
     expect searched.stdout.contains(
@@ -43,7 +43,8 @@ test "find says where an unseen focus is before the last key too" with scenarios
   })
 }
 
-test "find says so of just the core that it's true of" with scenarios {
+test "find says that focus has no cells in the old core alone, if it has some in the new"
+    with scenarios {
   stdout = """
     Compared 2 states. The shortest difference takes 1 key after o o s o J.
 
@@ -72,7 +73,8 @@ test "find says so of just the core that it's true of" with scenarios {
   })
 }
 
-test "or of the new one alone" with scenarios {
+test "find says that focus has no cells in the new core alone, if it has some in the old"
+    with scenarios {
   with_tool(() => {
     searched = run_command("find --after oosoJlkHx --depth 0 --width 1 --height 1")
     expect searched.stdout.lines().last_items(8).first_items(4) == [
@@ -84,7 +86,7 @@ test "or of the new one alone" with scenarios {
   })
 }
 
-test "or of both, the old one first" with scenarios {
+test "find says that focus has no cells in both cores, the old one first" with scenarios {
   stdout = """
     Compared 2 states. The shortest difference takes 1 key after o o s o J.
 
@@ -111,7 +113,8 @@ test "or of both, the old one first" with scenarios {
   })
 }
 
-test "both cores may name one window, and the sentence about order stays" with scenarios {
+test "both lines on focus may name one window, and the sentence on order follows them"
+    with scenarios {
   (letters, window, sentence) = each(
     ("otosoLxolooK", 5, "The tabs are in another order."),
     ("ovosoLHK", 3, "Windows that have no cells are in another order."),
@@ -134,7 +137,7 @@ test "a window that's only too small for its number lacks a frame, and not cells
   })
 }
 
-test "or whose block could be its neighbor's, without --ascii" with scenarios {
+test "a line names a thin window whose block could be its neighbor's" with scenarios {
   stdout = """
     After key 1, o (open a window):
       1█
@@ -201,7 +204,7 @@ test "a line names a thin window whose star stands before its neighbor's number"
   })
 }
 
-test "or whose starred number runs into the next one" with scenarios {
+test "a line names a thin window whose starred number runs into the next one" with scenarios {
   ending = """
     After key 22, h (focus left):
       1:*23:4:5:6:7:8:9:101112
@@ -232,7 +235,7 @@ test "a line under an ASCII picture names a focused window that has no star" wit
   })
 }
 
-test "two ASCII pictures get that line for each core that needs it" with scenarios {
+test "two ASCII pictures get a line on focus for each core that needs one" with scenarios {
   arguments = "find --ascii --after oosoJk --height 4"
   thin = "old core, window 1 has focus, but no frame."
   older = "old core, window 1 has focus, but no room for a star."

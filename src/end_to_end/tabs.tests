@@ -74,7 +74,7 @@ test "a tab group inside a tab lists just its own windows" with scenarios {
   })
 }
 
-test "find draws only real tabs too" with scenarios {
+test "find's pictures list only real tabs" with scenarios {
   stdout = """
     Compared 12 states. The shortest difference takes 1 key after o t o s o h h s o.
 
