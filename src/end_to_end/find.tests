@@ -52,6 +52,13 @@ test "find says how far it looked" with scenarios {
   })
 }
 
+test "find covers any depth once it runs out of states" with scenarios {
+  stdout = "Compared 4 states. Nothing differs within 1,000 keys after o o o.\n"
+  with_tool(() => {
+    expect run_command("find --after ooo --keys hlh --depth 1000") == CommandResult { stdout }
+  })
+}
+
 test "find compares screens of the size that's asked for" with scenarios {
   with_tool(() => {
     arguments = "find --after oosoJkttslo --depth 0"
@@ -103,6 +110,119 @@ test "find names the key since which the hidden states have stayed apart" with s
     // These are together until the last key, whose effect can be seen.
     expect partings("otosoJ") == []
     expect partings("oosoJ xxx otosoJ") == []
+  })
+}
+
+test "each difference names the latest parting, if an earlier one was mended" with scenarios {
+  stdout = """
+    Compared 3 states. The shortest difference takes 1 key after o o s o J x x x o o s o J.
+
+    Difference 1 of 2: o o s o J x x x o o s o J x
+    The cores' hidden states part at key 13, J (move down):
+      old: column(row(*1 2) *3), remembering 3 1 2
+      new: column(row(1 *2) *3), remembering 3 2 1
+    Before the last key:
+      ┌────┐┌────┐
+      └─1──┘└─2──┘
+      ╔══════════╗
+      ╚════3═════╝
+    After key 14, x (close the window):
+      old             new
+      ╔════╗┌────┐    ┌────┐╔════╗
+      ║    ║│    │    │    │║    ║
+      ║ 1  ║│ 2  │    │ 1  │║ 2  ║
+      ╚════╝└────┘    └────┘╚════╝
+      Focus used to be on window 1, and now it's on window 2.
+      old: row(*1 2), remembering 1 2
+      new: row(1 *2), remembering 2 1
+
+    Difference 2 of 2: o o s o J x x x o o s o J k
+    The cores' hidden states part at key 13, J (move down):
+      old: column(row(*1 2) *3), remembering 3 1 2
+      new: column(row(1 *2) *3), remembering 3 2 1
+    Before the last key:
+      ┌────┐┌────┐
+      └─1──┘└─2──┘
+      ╔══════════╗
+      ╚════3═════╝
+    After key 14, k (focus up):
+      old             new
+      ╔════╗┌────┐    ┌────┐╔════╗
+      ╚═1══╝└─2──┘    └─1──┘╚═2══╝
+      ┌──────────┐    ┌──────────┐
+      └────3─────┘    └────3─────┘
+      Focus used to be on window 1, and now it's on window 2.
+      old: column(*row(*1 2) 3), remembering 1 2 3
+      new: column(*row(1 *2) 3), remembering 2 1 3
+
+    """
+  with_tool(() => {
+    expect run_command("find --after 'oosoJ xxx oosoJ' --keys xk --width 12 --height 4")
+      == CommandResult { exit_code: 1, stdout }
+  })
+}
+
+test "find says when only the order of tabs differs" with scenarios {
+  stdout = """
+    Compared 1 state. The shortest difference takes 0 keys after o t o s o L x o l o.
+
+    Difference 1 of 1: o t o s o L x o l o
+    The cores' hidden states part at key 6, L (move right):
+      old: tabs(1 2 *3), remembering 3 1 2
+      new: tabs(1 2 *3), remembering 3 2 1
+    Before the last key:
+      old                     new
+      ╔════ 1 3 [2] ═════╗    ╔════ 1 2 [3] ═════╗
+      ║        2         ║    ║        3         ║
+      ╚══════════════════╝    ╚══════════════════╝
+      Focus used to be on window 2, and now it's on window 3.
+      Window 2 used to be 20x3 at 0,0, and now it's a hidden 20x3 at 0,0.
+      Window 3 used to be a hidden 20x3 at 0,0, and now it's 20x3 at 0,0.
+    After key 10, o (open a window):
+      old                     new
+      ╔═══ 1 3 2 [4] ════╗    ╔═══ 1 2 3 [4] ════╗
+      ║        4         ║    ║        4         ║
+      ╚══════════════════╝    ╚══════════════════╝
+      The tabs are in another order.
+      old: tabs(1 3 2 *4), remembering 4 2 3 1
+      new: tabs(1 2 3 *4), remembering 4 3 2 1
+
+    """
+  with_tool(() => {
+    expect run_command("find --after otosoLxolo --width 20 --height 3")
+      == CommandResult { exit_code: 1, stdout }
+  })
+}
+
+test "find says when only the order of windows with no cells differs" with scenarios {
+  stdout = """
+    Compared 1 state. The shortest difference takes 0 keys after o o s o J x o l o.
+
+    Difference 1 of 1: o o s o J x o l o
+    The cores' hidden states part at key 5, J (move down):
+      old: column(row(*1 2) *3), remembering 3 1 2
+      new: column(row(1 *2) *3), remembering 3 2 1
+    Before the last key:
+      old  new
+      █    █
+      In the old core, window 2 has focus, but no frame.
+      In the new core, window 3 has focus, but no frame.
+      Focus used to be on window 2, and now it's on window 3.
+      Window 2 used to be 1x1 at 0,0, and now it's 0x1 at 0,0.
+      Window 3 used to be 0x1 at 0,0, and now it's 1x1 at 0,0.
+    After key 9, o (open a window):
+      old  new
+      █    █
+      In the old core, window 4 has focus, but no frame.
+      In the new core, window 4 has focus, but no frame.
+      Windows that have no cells are in another order.
+      old: row(1 3 2 *4), remembering 4 2 3 1
+      new: row(1 2 3 *4), remembering 4 3 2 1
+
+    """
+  with_tool(() => {
+    expect run_command("find --after oosoJxolo --width 1 --height 1")
+      == CommandResult { exit_code: 1, stdout }
   })
 }
 

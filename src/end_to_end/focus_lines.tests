@@ -247,3 +247,35 @@ test "two ASCII pictures get a line on focus for each core that needs one" with 
     expect lines_starting("  In the ", run_command("{arguments} --width 6")) == []
   })
 }
+
+test "each core's line on focus gives its own reason" with scenarios {
+  stdout = """
+    Compared 1 state. The shortest difference takes 0 keys after o o s o J k.
+
+    Difference 1 of 1: o o s o J k
+    The cores' hidden states part at key 5, J (move down):
+      old: column(row(*1 2) *3), remembering 3 1 2
+      new: column(row(1 *2) *3), remembering 3 2 1
+    Before the last key:
+      :++
+      1++
+      +-+
+      +*+
+    After key 6, k (focus up):
+      old    new
+      :++    :++
+      *++    1++
+      +-+    +-+
+      +3+    +3+
+      In the old core, window 1 has focus, but no frame.
+      In the new core, window 2 has focus, but no room for a star.
+      Focus used to be on window 1, and now it's on window 2.
+      old: column(*row(*1 2) 3), remembering 1 2 3
+      new: column(*row(1 *2) 3), remembering 2 1 3
+
+    """
+  with_tool(() => {
+    expect run_command("find --ascii --after oosoJk --width 3 --height 4")
+      == CommandResult { exit_code: 1, stdout }
+  })
+}

@@ -166,6 +166,22 @@ test "habits refuses for the first reason that applies" with scenarios {
   })
 }
 
+test "habits names the line that has a wrong letter, and lists the right ones" with scenarios {
+  habits = "glance: hl\n\nquit: q\nno colon\n"
+  stderr = "samekeys: line 3: keys must be letters from osvthjklHJKLx\n"
+  with_tool(() => {
+    expect run_habits(habits, "") == CommandResult { exit_code: 2, stderr }
+  })
+}
+
+test "habits refuses a wrong letter in --keys before it reads the file" with scenarios {
+  with_tool(() => {
+    refused = run_command("habits missing.txt --keys q")
+    expect refused.exit_code == 2 and refused.stdout == ""
+    expect refused.stderr.contains("--keys must be letters from osvthjklHJKLx")
+  })
+}
+
 test "habits refuses a file that it can't read" with scenarios {
   with_tool(() => {
     write_file("latin.txt", concat(["caf", [0xe9], ": x"]))

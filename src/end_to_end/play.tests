@@ -86,6 +86,57 @@ test "play shows memories that differ unseen, and doesn't count them" with scena
   })
 }
 
+test "play prints one tree after each key, until the memories part unseen" with scenarios {
+  stdout = """
+    After key 1, h (focus left):
+      ··············
+      ··············
+      ··············
+      row()
+
+    After key 2, o (open a window):
+      ╔════════════╗
+      ║     1      ║
+      ╚════════════╝
+      row(*1)
+
+    After key 3, t (start a tab group):
+      ╔════════════╗
+      ║     1      ║
+      ╚════════════╝
+      tabs(*1)
+
+    After key 4, o (open a window):
+      ╔══ 1 [2] ═══╗
+      ║     2      ║
+      ╚════════════╝
+      tabs(1 *2)
+
+    After key 5, s (split side by side):
+      ╔══ 1 [2] ═══╗
+      ║     2      ║
+      ╚════════════╝
+      tabs(1 *row(*2))
+
+    After key 6, o (open a window):
+      ┌─2/2─┐╔═════╗
+      │  2  │║  3  ║
+      └─────┘╚═════╝
+      tabs(1 *row(2 *3))
+
+    After key 7, L (move right):
+      ╔═ 1 2 [3] ══╗
+      ║     3      ║
+      ╚════════════╝
+      old: tabs(1 2 *3), remembering 3 1 2
+      new: tabs(1 2 *3), remembering 3 2 1
+
+    """
+  with_tool(() => {
+    expect run_command("play hotosoL --width 14 --height 3") == CommandResult { stdout }
+  })
+}
+
 test "cores that have closed different windows differ, and neither is broken" with scenarios {
   with_tool(() => {
     played = run_command("play oosoJkx")
