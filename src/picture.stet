@@ -1,7 +1,7 @@
 // Draws a screen with one character for each cell. It goes a line at a time, so that a large
 // picture is never all in memory.
 import ./outline { TabGroup, Window }
-import ./screen { Pane, Screen }
+import ./screen { Pane, Screen, is_on_screen }
 
 // `empty` fills a screen that has no windows.
 pub table Style | empty: Str {
@@ -53,17 +53,16 @@ pub fn unmarked_focus(screen: Screen, style: Style) -> Unmarked? {
   }
 
   // The reason that's given is the true one, and an empty screen gets none.
-  claim if screen.unseen_focus() is some(window) {
-    result == Unmarked { window, lack: :cells }
+  claim if any pane in screen.panes { pane.has_focus and not is_on_screen(pane, screen.extent) } {
+    result?.lack == :cells
   } else if any pane in screen.panes { pane.has_focus and is_thin(pane) } {
     result?.lack == :frame
   } else {
     result is none or (style == :ascii and result?.lack == :room and not screen.panes.is_empty())
   }
 
-  if screen.unseen_focus() is some(window) { return Unmarked { window, lack: :cells } }
-
-  focused = try screen.panes.first_where(pane => pane.has_focus)
+  focused = try screen.focused()
+  if not focused.has_cells() { return Unmarked { window: focused.window, lack: :cells } }
   if not has_frame(focused) { return Unmarked { window: focused.window, lack: :frame } }
   if style == :unicode or label_room(focused) > 0 { return none }
   Unmarked { window: focused.window, lack: :room }

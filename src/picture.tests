@@ -129,7 +129,7 @@ test "a picture marks the focus, unless it has no cells" (
     groups = desktop.outline().tab_groups()
     drawn = List.filled_by(height, y => line(screen, groups, y, :unicode)).join("\n")
     is_marked = drawn.contains("╔") or drawn.contains("█")
-    if screen.unseen_focus() is some(window) {
+    if unmarked_focus(screen, :unicode) is some(Unmarked { window, lack: :cells }) {
       expect window == desktop.focused() and not is_marked
     } else {
       expect is_marked == (desktop.focused() is not none)

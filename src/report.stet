@@ -180,7 +180,7 @@ fn contrasts(screens: Both<Screen>) -> List<Text> {
 fn with_cells(screen: Screen) -> List<Pane> { screen.panes.filter(pane => pane.has_cells()) }
 
 fn focus_of(screen: Screen) -> Text {
-  focused = screen.panes.first_where(pane => pane.has_focus) else return "nothing"
+  focused = screen.focused() else return "nothing"
   "window {focused.window}"
 }
 

@@ -97,25 +97,23 @@ pub fn Screen.checked(extent: Extent, panes: [Pane], open: [Window]) -> Screen {
   Screen { extent, panes: sorted }
 }
 
-// The focused window, if it has no cells for a picture to draw it in.
-pub fn Screen.unseen_focus(self) -> Window? {
-  // Either the focused window is somewhere on the screen, or it's named, and never both.
+pub fn Screen.focused(self) -> Pane? {
   claim every pane in @panes {
-    if pane.has_focus {
-      if is_on_screen(pane, @extent) { result is none } else { result == pane.window }
-    }
+    if pane.has_focus { result == pane }
   }
 
-  claim if @panes.is_empty() { result is none }
+  claim (result is none) == @panes.is_empty()
+
+  // The focused window is somewhere on the screen just when it has cells.
+  claim if result is some(pane) { is_on_screen(pane, @extent) == pane.has_cells() }
 
   focused = try @panes.first_where(pane => pane.has_focus)
   prove layers(@panes, focused.rect.x, focused.rect.y)
     == layers_wanted(@extent, focused.rect.x, focused.rect.y)
-  prove is_on_screen(focused, @extent) == focused.has_cells()
-  if focused.has_cells() { none } else { focused.window }
+  focused
 }
 
-spec fn is_on_screen(pane: Pane, extent: Extent) -> Bool {
+pub spec fn is_on_screen(pane: Pane, extent: Extent) -> Bool {
   any x: Int, y: Int {
     layers_wanted(extent, x, y) == 1 and layers([pane], x, y) == 1
   }
