@@ -4,6 +4,7 @@ import ./keyboard { Keystroke }
 import ./legacy { Legacy, OldCore }
 import ./outline { Outline }
 import ./screen { Extent, Screen }
+import ./view { View }
 
 pub type Pair { older: OldCore, pub readonly newer: Desktop }
 
@@ -54,6 +55,10 @@ pub fn Pair.outlines(self) -> Both<Outline> {
 
 pub fn Pair.screens(edit self, extent: Extent) -> Both<Screen> {
   Both { older: @older.screen(extent), newer: @newer.screen(extent) }
+}
+
+pub fn Pair.views(edit self, extent: Extent) -> Both<View> {
+  Both { older: View.of_old(edit @older, extent), newer: View.of_new(@newer, extent) }
 }
 
 // All that a later key can depend on, hidden memory included, in a form that's small to keep.

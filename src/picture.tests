@@ -7,9 +7,8 @@ import ./tree { Node }
 fn lines_after(keys: [Keystroke], width: Cells, height: Cells, style: Style) -> List<Text> {
   var desktop = Desktop()
   for key in keys { desktop.press(key) }
-  screen = desktop.screen(Extent { width, height })
-  groups = desktop.outline().tab_groups()
-  List.filled_by(height, y => line(screen, groups, y, style))
+  view = View.of_new(desktop, Extent { width, height })
+  List.filled_by(height, y => Picture(view, style).line(y))
 }
 
 fn draw(letters: Str, width: Cells, height: Cells, style: Style = :unicode) -> Text {
@@ -104,11 +103,10 @@ test "a strip lists a window's own tabs, and nothing that isn't a tab" (
   var desktop = Desktop()
   for key in keyboard.parse(each("oovoto", "otoh vooo l sooo")) + keys {
     desktop.press(key)
-    screen = desktop.screen(Extent { width, height })
-    groups = desktop.outline().tab_groups()
-    for pane in screen.panes {
+    view = View.of_new(desktop, Extent { width, height })
+    for pane in view.screen.panes {
       if not pane.covers(pane.rect.x, pane.rect.y) { continue }
-      strip = tab_strip(screen, groups, pane, Int.max_value())
+      strip = Picture(view, :unicode).tab_strip(pane, Int.max_value())
       listed = desktop.history.filter(
         window => strip.contains(" {window} ") or strip.contains("[{window}]")
       )
@@ -125,11 +123,10 @@ test "a picture marks the focus, unless it has no cells" (
   var desktop = Desktop()
   for key in keyboard.parse(each("oovoto", "otoh vooo l sooo", "oooooooooo")) + keys {
     desktop.press(key)
-    screen = desktop.screen(Extent { width, height })
-    groups = desktop.outline().tab_groups()
-    drawn = List.filled_by(height, y => line(screen, groups, y, :unicode)).join("\n")
+    view = View.of_new(desktop, Extent { width, height })
+    drawn = List.filled_by(height, y => Picture(view, :unicode).line(y)).join("\n")
     is_marked = drawn.contains("╔") or drawn.contains("█")
-    if unmarked_focus(screen, :unicode) is some(Unmarked { window, lack: :cells }) {
+    if Picture(view, :unicode).unmarked_focus() is some(Unmarked { window, lack: :cells }) {
       expect window == desktop.focused() and not is_marked
     } else {
       expect is_marked == (desktop.focused() is not none)
@@ -184,15 +181,14 @@ test "ASCII and Unicode pictures match cell for cell, but for the focused window
   extent = Extent { width: width * each(1, 5), height }
   for key in keyboard.parse(each("", "oovoto", "oooooooooo")) + keys {
     desktop.press(key)
-    screen = desktop.screen(extent)
-    groups = desktop.outline().tab_groups()
+    view = View.of_new(desktop, extent)
     for y in 0..height {
-      drawn = line(screen, groups, y, :ascii).char_list()
-      wanted = line(screen, groups, y, :unicode).char_list().map(in_ascii)
+      drawn = Picture(view, :ascii).line(y).char_list()
+      wanted = Picture(view, :unicode).line(y).char_list().map(in_ascii)
       expect drawn.size == wanted.size
       for x, cell in drawn {
         if cell == wanted[x] { continue }
-        pane = screen.panes.first_where(pane => pane.covers(x, y)) else panic("a stray cell")
+        pane = view.screen.panes.first_where(pane => pane.covers(x, y)) else panic("a stray cell")
         expect pane.has_focus and y == pane.rect.y + pane.rect.height / 2
         expect wanted[x] is not '+' | '|'
         expect cell is '*' | '0'..='9' | ' ' | '-' | ':'
@@ -204,7 +200,7 @@ test "ASCII and Unicode pictures match cell for cell, but for the focused window
 fn unmarked_focus_after(letters: Str, width: Cells, style: Style) -> Unmarked? {
   var desktop = Desktop()
   for key in keyboard.parse(letters) { desktop.press(key) }
-  unmarked_focus(desktop.screen(Extent { width, height: 3 }), style)
+  Picture(View.of_new(desktop, Extent { width, height: 3 }), style).unmarked_focus()
 }
 
 test unmarked_focus_after {
@@ -226,10 +222,9 @@ test "an ASCII picture has one star, or else its focus is named" (
   var desktop = Desktop()
   for key in keyboard.parse(each("oovoto", "otoh vooo l sooo", "oooooooooo")) + keys {
     desktop.press(key)
-    screen = desktop.screen(Extent { width, height })
-    groups = desktop.outline().tab_groups()
-    stars = List.filled_by(height, y => line(screen, groups, y, :ascii).count("*")).sum()
-    if unmarked_focus(screen, :ascii) is some(unmarked) {
+    view = View.of_new(desktop, Extent { width, height })
+    stars = List.filled_by(height, y => Picture(view, :ascii).line(y).count("*")).sum()
+    if Picture(view, :ascii).unmarked_focus() is some(unmarked) {
       expect unmarked.window == desktop.focused()
       expect stars == if unmarked.lack is :frame { 1 } else { 0 }
     } else {

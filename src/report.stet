@@ -3,21 +3,22 @@ import ./audit { Ruling }
 import ./keyboard { Keystroke }
 import ./outline { Outline }
 import ./pair { Both, Pair }
-import ./picture { Style, Unmarked }
+import ./picture { Picture, Style, Unmarked }
 import ./screen { Extent, Pane, Screen }
 import ./search { Findings, Search }
+import ./view { View }
 
 // Draws the screen after each key. Returns whether the cores ever differed.
 pub fn play(keys: [Keystroke], extent: Extent, style: Style) -> Bool {
   var cores = Pair.after([]), have_differed = false
   for at, key in keys {
     cores.press([key])
-    (screens, outlines) = (cores.screens(extent), cores.outlines())
+    views = cores.views(extent)
     if at > 0 { Console.print("") }
     Console.print("After {key_name(keys, at)}:")
-    print_screens(screens, outlines, style)
-    print_outlines(outlines)
-    if screens.differ() { have_differed = true }
+    print_screens(views, style)
+    print_outlines(views.older.outline, views.newer.outline)
+    if look_different(views) { have_differed = true }
   }
 
   have_differed
@@ -84,61 +85,69 @@ fn explain(keys: [Keystroke], extent: Extent, style: Style) {
 
   if parting is some((at, outlines)) {
     Console.print("The cores' hidden states part at {key_name(keys, at)}:")
-    print_outlines(outlines)
+    print_outlines(outlines.older, outlines.newer)
   }
 
   Console.print("Before the last key:")
-  print_screens(cores.screens(extent), cores.outlines(), style)
+  print_screens(cores.views(extent), style)
   cores.press([keys[last]])
   Console.print("After {key_name(keys, last)}:")
-  print_screens(cores.screens(extent), cores.outlines(), style)
-  print_outlines(cores.outlines())
+  views = cores.views(extent)
+  print_screens(views, style)
+  print_outlines(views.older.outline, views.newer.outline)
 }
 
 fn key_name(keys: [Keystroke], at: Int) -> Text {
   "key {at + 1}, {keys[at].letter} ({keys[at].meaning})"
 }
 
-// Draws the new core's picture if the screens are the same, and otherwise both, side by side.
-fn print_screens(screens: Both<Screen>, outlines: Both<Outline>, style: Style) {
-  extent = screens.older.extent
-  new_tabs = outlines.newer.tab_groups()
-  if not screens.differ() {
-    for y in 0..extent.height {
-      Console.print("  {picture.line(screens.newer, new_tabs, y, style)}")
-    }
+fn look_different(views: Both<View>) -> Bool { views.older.screen != views.newer.screen }
 
-    if picture.unmarked_focus(screens.newer, style) is some(unmarked) {
-      Console.print("  Window {unmarked.window} has focus, but {unmarked.lack.words}.")
-    }
+// A picture in a report. `subject` is how a line under it begins to name one of its windows.
+data Panel { picture: Picture, subject: Str }
 
-    return
+// Draws both cores' pictures if their screens differ, and otherwise just the new core's.
+fn print_screens(views: Both<View>, style: Style) {
+  Both { older, newer } = views
+  Extent { width, height } = newer.screen.extent
+  if not look_different(views) {
+    return print_panels([Panel { picture: Picture(newer, style), subject: "Window" }], height)
   }
 
-  old_tabs = outlines.older.tab_groups()
-  Console.print("  {"old".pad_end(extent.width + 4)}new")
-  for y in 0..extent.height {
-    left = picture.line(screens.older, old_tabs, y, style)
-    right = picture.line(screens.newer, new_tabs, y, style)
-    Console.print("  {left}    {right}")
+  left = Panel { picture: Picture(older, style), subject: "In the old core, window" }
+  right = Panel { picture: Picture(newer, style), subject: "In the new core, window" }
+  Console.print("  {"old".pad_end(width + gap.size)}new")
+  print_panels([left, right], height)
+  for sentence in contrasts(older.screen, newer.screen) { Console.print("  {sentence}") }
+}
+
+const gap = "    "
+
+// Draws the pictures side by side, and then names each focused window that its frame can't mark.
+fn print_panels(panels: [Panel], height: Int) {
+  var line = ""
+  for y in 0..height {
+    line.clear()
+    for at, panel in panels {
+      line.add(if at == 0 { "  " } else { gap })
+      line.add(panel.picture.line(y))
+    }
+
+    Console.print(line)
   }
 
-  print_unmarked_focus("old", screens.older, style)
-  print_unmarked_focus("new", screens.newer, style)
-  for sentence in contrasts(screens) { Console.print("  {sentence}") }
+  for panel in panels {
+    Unmarked { window, lack } = panel.picture.unmarked_focus() else continue
+    Console.print("  {panel.subject} {window} has focus, but {lack.words}.")
+  }
 }
 
-fn print_unmarked_focus(core: Str, screen: Screen, style: Style) {
-  Unmarked { window, lack } = picture.unmarked_focus(screen, style) else return
-  Console.print("  In the {core} core, window {window} has focus, but {lack.words}.")
-}
-
-fn print_outlines(outlines: Both<Outline>) {
-  if outlines.differ() {
-    Console.print("  old: {with_memory(outlines.older)}")
-    Console.print("  new: {with_memory(outlines.newer)}")
+fn print_outlines(older: Outline, newer: Outline) {
+  if older != newer {
+    Console.print("  old: {with_memory(older)}")
+    Console.print("  new: {with_memory(newer)}")
   } else {
-    Console.print("  {outlines.newer.describe()}")
+    Console.print("  {newer.describe()}")
   }
 }
 
@@ -148,25 +157,25 @@ fn with_memory(outline: Outline) -> Text {
 }
 
 // Says how two screens differ, which the pictures can't show for a window that's hidden or tiny.
-fn contrasts(screens: Both<Screen>) -> List<Text> {
+fn contrasts(older: Screen, newer: Screen) -> List<Text> {
   var sentences = List<Text>()
-  (old_focus, new_focus) = (focus_of(screens.older), focus_of(screens.newer))
+  (old_focus, new_focus) = (focus_of(older), focus_of(newer))
   if old_focus != new_focus {
     sentences.push("Focus used to be on {old_focus}, and now it's on {new_focus}.")
   }
 
-  windows = Set.of((screens.older.panes + screens.newer.panes).map(pane => pane.window))
+  windows = Set.of((older.panes + newer.panes).map(pane => pane.window))
   for window in windows.keys().sorted() {
-    was = place_of(screens.older.panes.first_where(pane => pane.window == window))
-    now = place_of(screens.newer.panes.first_where(pane => pane.window == window))
+    was = place_of(older.panes.first_where(pane => pane.window == window))
+    now = place_of(newer.panes.first_where(pane => pane.window == window))
     if was != now {
       sentences.push("Window {window} used to be {was}, and now it's {now}.")
     }
   }
 
-  if sentences.is_empty() and screens.differ() {
+  if sentences.is_empty() and older != newer {
     sentences.push(
-      if with_cells(screens.older) != with_cells(screens.newer) {
+      if with_cells(older) != with_cells(newer) {
         "The tabs are in another order."
       } else {
         "Windows that have no cells are in another order."

@@ -6,7 +6,7 @@ fn screen_after(letters: Str) -> Screen {
 }
 
 fn contrasts_after(was: Str, now: Str) -> List<Text> {
-  contrasts(Both { older: screen_after(was), newer: screen_after(now) })
+  contrasts(screen_after(was), screen_after(now))
 }
 
 test contrasts_after {
@@ -21,16 +21,19 @@ test "a window that has moved is described by its old and new rectangles" {
     .has("Window 2 used to be 4x4 at 4,0, and now it's 8x2 at 0,2.")
 }
 
+fn contrasts_in_one_cell(letters: Str) -> List<Text> {
+  var cores = Pair.after(keyboard.parse(letters))
+  Both { older, newer } = cores.screens(Extent { width: 1, height: 1 })
+  contrasts(older, newer)
+}
+
 test "windows that have no cells aren't called tabs" {
-  var cores = Pair.after(keyboard.parse(each("oosoJxolo", "ovovoLxojo")))
-  expect contrasts(cores.screens(Extent { width: 1, height: 1 }))
+  expect contrasts_in_one_cell(each("oosoJxolo", "ovovoLxojo"))
     == ["Windows that have no cells are in another order."]
 }
 
 test "tabs that have a single cell are still called tabs" {
-  var cores = Pair.after(keyboard.parse("otosoLxolo"))
-  expect contrasts(cores.screens(Extent { width: 1, height: 1 }))
-    == ["The tabs are in another order."]
+  expect contrasts_in_one_cell("otosoLxolo") == ["The tabs are in another order."]
 }
 
 test "memories that differ behind the stars are told apart" {
@@ -190,11 +193,8 @@ test "each core's frames list just the tabs of groups that begin at their corner
 fn top_line(was: Str, now: Str) -> Text {
   (older, newer) = (Pair.after(keyboard.parse(was)), Pair.after(keyboard.parse(now)))
   extent = Extent { width: 10, height: 2 }
-  print_screens(
-    Both { older: older.newer.screen(extent), newer: newer.newer.screen(extent) },
-    Both { older: older.newer.outline(), newer: newer.newer.outline() },
-    :ascii,
-  )
+  views = Both { older: View.of_new(older.newer, extent), newer: View.of_new(newer.newer, extent) }
+  print_screens(views, :ascii)
   top = Console.print.calls.first_where(call => call.args.t.has('+')) else panic("no frame")
   top.args.t.trim()
 }
