@@ -1,13 +1,5 @@
-import ./desktop { Desktop }
-import ./legacy { OldCore }
 import ./plain
-import ./search { NoWindows }
-
-const extent = Extent { width: 36, height: 9 }
-
-fn search_of(start: Str, keys: Str, depth: Size) -> Search {
-  Search { start: keyboard.parse(start), keys: keyboard.parse(keys), depth, extent }
-}
+import ./setup { desktop_after, old_core_after, one_cell, search_of, usual_extent }
 
 // There's a habit for each word.
 fn habits_of(words: Str) -> List<Habit> {
@@ -42,21 +34,12 @@ test "habits aren't judged if no lead-up has a window, or none is fair" {
   expect ruled("oosoJ", "kl", 1, "hl") fails NoFairLeadUp {}
 }
 
-fn pressed(keys: [Keystroke]) -> (OldCore, Desktop) {
-  var older = OldCore.empty(), newer = Desktop()
-  older.press(keys)
-  for key in keys { newer.press(key) }
-  (older, newer)
-}
-
 fn has_one_tree(keys: [Keystroke]) -> Bool {
-  (older, newer) = pressed(keys)
-  older.outline() == newer.outline()
+  old_core_after(keys: keys).outline() == desktop_after(keys: keys).outline()
 }
 
 fn looks_different(keys: [Keystroke], size: Extent) -> Bool {
-  var cores = pressed(keys)
-  plain.differ(cores.0.panes(size), plain.panes(cores.1, size))
+  plain.differ(old_core_after(keys: keys).panes(size), plain.panes(desktop_after(keys: keys), size))
 }
 
 // Presses every lead-up from an empty screen, without Pair or Screen, and judges each habit alone.
@@ -91,7 +74,7 @@ fn by_brute_force(search: Search, fair: [List<Keystroke>], habit: Habit) -> Ruli
 test "habits get the verdicts that trying every lead-up gives" {
   set_time_limit(120s)
   (start, keys, depth) = each(("", "tso", 6), ("oo", "ohsx", 4), ("oosoJ", "klxo", 4))
-  size = each(extent, Extent { width: 1, height: 1 })
+  size = each(usual_extent, one_cell)
   search = Search { ..search_of(start, keys, depth), extent: size }
   expect_as_brute_force(search, habits_of("x Jk hl xx J soJk Jxolo Jk"))
 }
@@ -102,7 +85,7 @@ test "verdicts match trying every lead-up, for any start, keys and habits" (
   own: (Keystroke, List<Keystroke>),
 ) {
   start = keyboard.parse(each("oovoto", "oosoJ")) + earlier.first_items(8)
-  search = Search { start, keys: keys.first_items(4) + [:open], depth: 2, extent }
+  search = Search { start, keys: keys.first_items(4) + [:open], depth: 2, extent: usual_extent }
   drawn = Habit { name: "drawn", keys: [own.0] + own.1.first_items(6) }
   expect_as_brute_force(search, habits_of("Jk x") + [drawn])
 }

@@ -3,6 +3,7 @@ import ./legacy { OldCore }
 import ./outline { Member }
 import ./plain
 import ./screen { Rect }
+import ./setup { desktop_after, desktop_after_each }
 
 test "splits and tabs get the old core's rectangles" (extent: Extent) {
   var desktop = Desktop(), core = OldCore.empty()
@@ -40,11 +41,7 @@ test "closing the only window of a group removes the group" {
   expect desktop == Desktop()
 }
 
-fn tree_after(letters: Str) -> Text {
-  var desktop = Desktop()
-  for key in keyboard.parse(letters) { desktop.press(key) }
-  desktop.outline().describe()
-}
+fn tree_after(letters: Str) -> Text { desktop_after(letters).outline().describe() }
 
 test "in the new core, a moved window swaps, enters a group or leaves one" {
   expect tree_after("H") == "row()"
@@ -136,9 +133,8 @@ test "every group remembers the focus that was on the screen" (
   start: Start,
   keys: List<Keystroke>,
 ) {
-  var desktop = Desktop(), log = List<Window>()
-  for key in keyboard.parse(start.letters) + keys {
-    desktop.press(key)
+  var log = List<Window>()
+  for desktop in desktop_after_each(start.letters, keys) {
     if desktop.focused_pane() is some(pane) { log.push(pane.window) }
     expect_sound_memory(desktop.outline(), log)
   }
@@ -149,9 +145,7 @@ test "every open window is laid out on any screen" (
   keys: List<Keystroke>,
   extent: Extent,
 ) {
-  var desktop = Desktop()
-  for key in keyboard.parse(start.letters) + keys {
-    desktop.press(key)
+  for desktop in desktop_after_each(start.letters, keys) {
     expect desktop.screen(extent).panes.map(pane => pane.window).sorted()
       == desktop.history.sorted()
   }
@@ -163,9 +157,7 @@ test "groups divide their space evenly, and show their last used tab" (
   keys: List<Keystroke>,
   extent: Extent,
 ) {
-  var desktop = Desktop()
-  for key in keyboard.parse(start.letters) + keys {
-    desktop.press(key)
+  for desktop in desktop_after_each(start.letters, keys) {
     expect not plain.differ(desktop.screen(extent).panes, plain.panes(desktop, extent))
   }
 }
@@ -175,12 +167,11 @@ test "two screens are equal just when nothing that counts has changed" (
   keys: List<Keystroke>,
   extent: Extent,
 ) {
-  var desktop = Desktop()
-  for key in keyboard.parse(start.letters) + keys {
-    (screen_was, panes_were) = (desktop.screen(extent), plain.panes(desktop, extent))
-    desktop.press(key)
-    expect (desktop.screen(extent) != screen_was)
-      == plain.differ(panes_were, plain.panes(desktop, extent))
+  var was = Desktop()
+  for now in desktop_after_each(start.letters, keys) {
+    expect (now.screen(extent) != was.screen(extent))
+      == plain.differ(plain.panes(was, extent), plain.panes(now, extent))
+    was = now
   }
 }
 
@@ -199,8 +190,7 @@ test "focus goes the way it's sent, or to another tab, and only stops at the scr
   keys: List<Keystroke>,
   direction: Direction,
 ) {
-  var desktop = Desktop()
-  for key in keyboard.parse(start.letters) + keys { desktop.press(key) }
+  var desktop = desktop_after(start.letters, keys)
   from = desktop.focused_pane() else return
   panes = desktop.screen(roomy).panes
 

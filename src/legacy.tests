@@ -1,13 +1,7 @@
 // These tests call the real C code, and record what it has always done.
-import ./keyboard
+import ./setup { old_core_after }
 
-fn core_after(letters: Str) -> OldCore {
-  var core = OldCore.empty()
-  core.press(keyboard.parse(letters))
-  core
-}
-
-fn old_tree_after(letters: Str) -> Text { core_after(letters).outline().describe() }
+fn old_tree_after(letters: Str) -> Text { old_core_after(letters).outline().describe() }
 
 test old_tree_after {
   ""       => "row()"
@@ -21,7 +15,7 @@ test old_tree_after {
 
 // Lists the visible windows on a screen whose sides don't divide evenly.
 fn old_rectangles_after(letters: Str) -> Text {
-  panes = core_after(letters).panes(Extent { width: 10, height: 7 })
+  panes = old_core_after(letters).panes(Extent { width: 10, height: 7 })
   panes
     .filter(pane => pane.is_visible)
     .map(pane => {
@@ -73,7 +67,7 @@ test "the old core keeps its fault: a group stays recent for a window that has l
 }
 
 test "the old core covers any screen, and has one focus" (keys: List<Keystroke>, extent: Extent) {
-  var core = core_after("oovo")
+  var core = old_core_after("oovo")
   for key in keys {
     core.press([key])
     expect core.screen(extent).extent == extent

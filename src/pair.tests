@@ -1,7 +1,6 @@
 // The search's proof assumes that a pair's state decides all that it does next. These test that.
 import ./keyboard
-
-const extent = Extent { width: 36, height: 9 }
+import ./setup { pair_after, usual_extent }
 
 // The last two leave the old core with a faulty memory, which a fork has to keep.
 table Start | letters: Str {
@@ -15,7 +14,7 @@ test "a fork does what the pair that it came from does" (
   earlier: List<Keystroke>,
   later: List<Keystroke>,
 ) {
-  var pair = Pair.after(keyboard.parse(start.letters) + earlier)
+  var pair = pair_after(start.letters, earlier)
   var forked = pair.snapshot().fork()
   expect forked.outlines() == pair.outlines()
   for key in later {
@@ -24,7 +23,7 @@ test "a fork does what the pair that it came from does" (
     expect forked.outlines() == pair.outlines() and forked.newer == pair.newer
   }
 
-  expect forked.screens(extent) == pair.screens(extent)
+  expect forked.screens(usual_extent) == pair.screens(usual_extent)
 }
 
 test "pairs with the same state have the same trees and memories" {
@@ -46,7 +45,7 @@ test "a preview shows what pressing the keys does" (
   later: List<Keystroke>,
   size: Extent,
 ) {
-  var pair = Pair.after(keyboard.parse(start.letters) + earlier)
+  var pair = pair_after(start.letters, earlier)
   previewed = pair.snapshot().preview(later, size)
   pair.press(later)
   expect previewed == (pair.outlines(), pair.screens(size))

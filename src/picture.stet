@@ -24,7 +24,7 @@ table frame_for(style: Style, has_focus: Bool) -> Frame {
 }
 
 // A screen alone doesn't tell tabs from windows that only line up, so this has its tree's groups.
-pub type Picture { screen: read Screen, tab_groups: List<TabGroup>, style: Style }
+pub type Picture { screen: Screen, tab_groups: List<TabGroup>, style: Style }
 
 pub fn Picture.new(view: View, style: Style) -> Picture {
   Picture { screen: view.screen, tab_groups: view.outline.tab_groups(), style }

@@ -1,18 +1,17 @@
 import ./desktop { Desktop }
 import ./keyboard { Keystroke }
-import ./outline { Window }
 import ./screen { Cells, Extent }
+import ./setup { Cramped, desktop_after, desktop_after_each }
 import ./tree { Node }
 
-fn lines_after(keys: [Keystroke], width: Cells, height: Cells, style: Style) -> List<Text> {
-  var desktop = Desktop()
-  for key in keys { desktop.press(key) }
-  view = View.of_new(desktop, Extent { width, height })
-  List.filled_by(height, y => Picture(view, style).line(y))
+fn picture_of(desktop: Desktop, width: Cells, height: Cells, style: Style) -> Picture {
+  Picture(View.of_new(desktop, Extent { width, height }), style)
 }
 
+fn Picture.lines(self) -> List<Text> { List.filled_by(@screen.extent.height, y => @line(y)) }
+
 fn draw(letters: Str, width: Cells, height: Cells, style: Style = :unicode) -> Text {
-  lines_after(keyboard.parse(letters), width, height, style).join("\n")
+  picture_of(desktop_after(letters), width, height, style).lines().join("\n")
 }
 
 test "the focused window has a double frame, and tabs are listed in order" {
@@ -75,8 +74,8 @@ test "every line of a picture is as wide as the screen" (
   width: u8,
   height: u8,
 ) {
-  lines = lines_after(keyboard.parse("oovoto") + keys, width, height, each(Style.all))
-  expect lines.all(text => text.char_count() == width)
+  picture = picture_of(desktop_after("oovoto", keys), width, height, each(Style.all))
+  expect picture.lines().all(text => text.char_count() == width)
 }
 
 // Any two listed windows are in different tabs of one group, and no tab beside `front` is left out.
@@ -92,21 +91,16 @@ fn expect_real_tabs(node: Node, front: Window, listed: [Window]) {
   for member in group.members { expect_real_tabs(member, front, listed) }
 }
 
-// This is small enough that some windows often get no cells.
-type Cramped = Int where 1 <= it <= 8
-
 test "a strip lists a window's own tabs, and nothing that isn't a tab" (
   keys: List<Keystroke>,
   width: Cramped,
   height: Cramped,
 ) {
-  var desktop = Desktop()
-  for key in keyboard.parse(each("oovoto", "otoh vooo l sooo")) + keys {
-    desktop.press(key)
-    view = View.of_new(desktop, Extent { width, height })
-    for pane in view.screen.panes {
+  for desktop in desktop_after_each(each("oovoto", "otoh vooo l sooo"), keys) {
+    picture = picture_of(desktop, width, height, :unicode)
+    for pane in picture.screen.panes {
       if not pane.covers(pane.rect.x, pane.rect.y) { continue }
-      strip = Picture(view, :unicode).tab_strip(pane, Int.max_value())
+      strip = picture.tab_strip(pane, Int.max_value())
       listed = desktop.history.filter(
         window => strip.contains(" {window} ") or strip.contains("[{window}]")
       )
@@ -120,13 +114,11 @@ test "a picture marks the focus, unless it has no cells" (
   width: Cramped,
   height: Cramped,
 ) {
-  var desktop = Desktop()
-  for key in keyboard.parse(each("oovoto", "otoh vooo l sooo", "oooooooooo")) + keys {
-    desktop.press(key)
-    view = View.of_new(desktop, Extent { width, height })
-    drawn = List.filled_by(height, y => Picture(view, :unicode).line(y)).join("\n")
+  for desktop in desktop_after_each(each("oovoto", "otoh vooo l sooo", "oooooooooo"), keys) {
+    picture = picture_of(desktop, width, height, :unicode)
+    drawn = picture.lines().join("\n")
     is_marked = drawn.contains("╔") or drawn.contains("█")
-    if Picture(view, :unicode).unmarked_focus() is some(Unmarked { window, lack: :cells }) {
+    if picture.unmarked_focus() is some(Unmarked { window, lack: :cells }) {
       expect window == desktop.focused() and not is_marked
     } else {
       expect is_marked == (desktop.focused() is not none)
@@ -177,18 +169,17 @@ test "ASCII and Unicode pictures match cell for cell, but for the focused window
   width: Cramped,
   height: Cramped,
 ) {
-  var desktop = Desktop()
-  extent = Extent { width: width * each(1, 5), height }
-  for key in keyboard.parse(each("", "oovoto", "oooooooooo")) + keys {
-    desktop.press(key)
-    view = View.of_new(desktop, extent)
+  widened = width * each(1, 5)
+  for desktop in desktop_after_each(each("", "oovoto", "oooooooooo"), keys) {
+    ascii = picture_of(desktop, widened, height, :ascii)
+    unicode = picture_of(desktop, widened, height, :unicode)
     for y in 0..height {
-      drawn = Picture(view, :ascii).line(y).char_list()
-      wanted = Picture(view, :unicode).line(y).char_list().map(in_ascii)
+      drawn = ascii.line(y).char_list()
+      wanted = unicode.line(y).char_list().map(in_ascii)
       expect drawn.size == wanted.size
       for x, cell in drawn {
         if cell == wanted[x] { continue }
-        pane = view.screen.panes.first_where(pane => pane.covers(x, y)) else panic("a stray cell")
+        pane = ascii.screen.panes.first_where(pane => pane.covers(x, y)) else panic("a stray cell")
         expect pane.has_focus and y == pane.rect.y + pane.rect.height / 2
         expect wanted[x] is not '+' | '|'
         expect cell is '*' | '0'..='9' | ' ' | '-' | ':'
@@ -198,9 +189,7 @@ test "ASCII and Unicode pictures match cell for cell, but for the focused window
 }
 
 fn unmarked_focus_after(letters: Str, width: Cells, style: Style) -> Unmarked? {
-  var desktop = Desktop()
-  for key in keyboard.parse(letters) { desktop.press(key) }
-  Picture(View.of_new(desktop, Extent { width, height: 3 }), style).unmarked_focus()
+  picture_of(desktop_after(letters), width, 3, style).unmarked_focus()
 }
 
 test unmarked_focus_after {
@@ -219,12 +208,10 @@ test "an ASCII picture has one star, or else its focus is named" (
   width: Cramped,
   height: Cramped,
 ) {
-  var desktop = Desktop()
-  for key in keyboard.parse(each("oovoto", "otoh vooo l sooo", "oooooooooo")) + keys {
-    desktop.press(key)
-    view = View.of_new(desktop, Extent { width, height })
-    stars = List.filled_by(height, y => Picture(view, :ascii).line(y).count("*")).sum()
-    if Picture(view, :ascii).unmarked_focus() is some(unmarked) {
+  for desktop in desktop_after_each(each("oovoto", "otoh vooo l sooo", "oooooooooo"), keys) {
+    picture = picture_of(desktop, width, height, :ascii)
+    stars = picture.lines().sum(line => line.count("*"))
+    if picture.unmarked_focus() is some(unmarked) {
       expect unmarked.window == desktop.focused()
       expect stars == if unmarked.lack is :frame { 1 } else { 0 }
     } else {

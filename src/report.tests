@@ -1,8 +1,9 @@
 import ./plain
 import ./screen { Rect }
+import ./setup { Cramped, desktop_after, one_cell, pair_after }
 
 fn screen_after(letters: Str) -> Screen {
-  Pair.after(keyboard.parse(letters)).newer.screen(Extent { width: 8, height: 4 })
+  desktop_after(letters).screen(Extent { width: 8, height: 4 })
 }
 
 fn contrasts_after(was: Str, now: Str) -> List<Text> {
@@ -22,8 +23,7 @@ test "a window that has moved is described by its old and new rectangles" {
 }
 
 fn contrasts_in_one_cell(letters: Str) -> List<Text> {
-  var cores = Pair.after(keyboard.parse(letters))
-  Both { older, newer } = cores.screens(Extent { width: 1, height: 1 })
+  Both { older, newer } = pair_after(letters).screens(one_cell)
   contrasts(older, newer)
 }
 
@@ -37,7 +37,7 @@ test "tabs that have a single cell are still called tabs" {
 }
 
 test "memories that differ behind the stars are told apart" {
-  outlines = Pair.after(keyboard.parse("otosoL")).outlines()
+  outlines = pair_after("otosoL").outlines()
   expect with_memory(outlines.older) == "tabs(1 2 *3), remembering 3 1 2"
   expect with_memory(outlines.newer) == "tabs(1 2 *3), remembering 3 2 1"
 }
@@ -101,9 +101,6 @@ fn expect_readable_focus(printed: Printed, screen: Screen) {
     expect printed.on_focus == ["{focused.window} has focus, but no {lack}."]
   }
 }
-
-// This is small enough that windows are often thin, or get no cells.
-type Cramped = Int where 1 <= it <= 8
 
 test "each core's focus is marked in that window's own frame, or else a line names it" (
   later: List<Keystroke>,
@@ -191,9 +188,9 @@ test "each core's frames list just the tabs of groups that begin at their corner
 
 // The top line of what's drawn if the old core has the first keys' tree, and the new the second's.
 fn top_line(was: Str, now: Str) -> Text {
-  (older, newer) = (Pair.after(keyboard.parse(was)), Pair.after(keyboard.parse(now)))
+  (older, newer) = (desktop_after(was), desktop_after(now))
   extent = Extent { width: 10, height: 2 }
-  views = Both { older: View.of_new(older.newer, extent), newer: View.of_new(newer.newer, extent) }
+  views = Both { older: View.of_new(older, extent), newer: View.of_new(newer, extent) }
   print_screens(views, :ascii)
   top = Console.print.calls.first_where(call => call.args.t.has('+')) else panic("no frame")
   top.args.t.trim()

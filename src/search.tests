@@ -1,14 +1,8 @@
 import ./desktop { Desktop }
 import ./keyboard
-import ./legacy { OldCore }
 import ./outline { Outline }
 import ./plain
-
-const extent = Extent { width: 36, height: 9 }
-
-fn search_of(start: Str, keys: Str, depth: Size) -> Search {
-  Search { start: keyboard.parse(start), keys: keyboard.parse(keys), depth, extent }
-}
+import ./setup { desktop_after, old_core_after, one_cell, search_of, usual_extent }
 
 fn shortest_differences(start: Str, keys: Str, depth: Size) -> List<Text> {
   search_of(start, keys, depth).run().shortest.map(sequence => keyboard.spell(sequence))
@@ -32,15 +26,14 @@ test "a search is refused just when the old core has no window, and no key gives
   keys: List<Keystroke>,
 ) {
   start = keyboard.parse(each("", "oosoJk")) + earlier + keyboard.parse(each("", "xxx"))
-  var older = OldCore.empty()
-  older.press(start)
+  var older = old_core_after(keys: start)
   var had_window = not older.outline().windows().is_empty()
   for key in keys {
     older.press([key])
     if not older.outline().windows().is_empty() { had_window = true }
   }
 
-  search = Search { start, keys, depth: 0, extent }
+  search = Search { start, keys, depth: 0, extent: usual_extent }
   if had_window { expect search.run() succeeds } else { expect search.run() fails NoWindows {} }
 }
 
@@ -55,9 +48,8 @@ fn by_brute_force(search: Search) -> List<List<Keystroke>> {
         keys.push(search.keys[number / search.keys.size.pow(place) % search.keys.size])
       }
 
-      var older = OldCore.empty(), newer = Desktop()
-      older.press(keys)
-      for key in keys { newer.press(key) }
+      var older = old_core_after(keys: keys)
+      newer = desktop_after(keys: keys)
       if plain.differ(older.panes(search.extent), plain.panes(newer, search.extent))
           and ends.add((older.outline(), newer)) {
         differing.push(keys)
@@ -80,12 +72,12 @@ test "a search finds what trying every sequence finds" {
 
 test "a search from any start finds what trying every sequence finds" (keys: List<Keystroke>) {
   start = keyboard.parse("oovoto") + keys.first_items(12)
-  expect_as_brute_force(Search { start, keys: Keystroke.all, depth: 2, extent })
+  expect_as_brute_force(Search { start, keys: Keystroke.all, depth: 2, extent: usual_extent })
 }
 
 test "a search finds differences in only focus, visibility, the order of tabs or rectangles" {
   start = keyboard.parse(each("ooso", "otoso", "otosoLxolo", "oosoJxolo"))
-  size = each(extent, Extent { width: 1, height: 1 })
+  size = each(usual_extent, one_cell)
   expect_as_brute_force(Search { start, keys: Keystroke.all, depth: 2, extent: size })
 }
 

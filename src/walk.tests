@@ -1,5 +1,7 @@
+import ./setup { pair_after, usual_extent }
+
 fn walked(start: Str, alphabet: Str, length: Size, aspect: Aspect) -> Walk {
-  var walk = Walk(Pair.after(keyboard.parse(start)).snapshot(), keyboard.parse(alphabet), aspect)
+  var walk = Walk(pair_after(start).snapshot(), keyboard.parse(alphabet), aspect)
   for _ in 0..length { walk = walk.lengthened() }
   walk
 }
@@ -26,7 +28,6 @@ test "cores that have parted, even visibly, may come together again" {
 }
 
 test "cores that part unseen are unequal in their outlines, and equal in their screens" {
-  screens = Aspect.screens(Extent { width: 10, height: 4 })
   expect walked("ooso", "J", 1, :outlines).latest_that_were(:unequal) == ["J"]
-  expect walked("ooso", "J", 1, screens).latest_that_were(:equal) == ["J"]
+  expect walked("ooso", "J", 1, :screens(usual_extent)).latest_that_were(:equal) == ["J"]
 }
