@@ -9,16 +9,16 @@ import ./search { NoWindows, Search }
 import ./trial { Machine, Trial }
 import ./walk { Walk, are_real, explains_trials, misses_nothing, try_keys }
 
-// How a habit leaves the two cores.
-pub table Outcome | severity: Int | words: Str {
+// How a habit leaves the two cores after a lead-up. The one that's reported is its worst.
+pub table Verdict | severity: Int | words: Str {
   same            | 0             | "same"
   parts_unseen    | 1             | "parts unseen"
   differs         | 2             | "differs"
 }
 
-// A habit's worst outcome, and the first lead-up that gave it, which leaves out the search's start.
+// A habit's worst verdict, and the first lead-up that gave it, which leaves out the search's start.
 // A habit that's always the same has no lead-up to name.
-pub data Ruling { habit: Habit, outcome: Outcome = :same, lead_up: List<Keystroke> = [] }
+pub data Ruling { habit: Habit, verdict: Verdict = :same, lead_up: List<Keystroke> = [] }
 
 // No habit was ever pressed, so calling one the same would mean nothing.
 pub data NoFairLeadUp {}
@@ -67,7 +67,7 @@ pub fn judge(search: Search, habits: [Habit]) -> List<Ruling> {
     if walk.latest.any(was_fair) { was_any_fair = true }
     revise_all(edit rulings, walk, search.extent)
     if search.is_covered_by(walk) { break }
-    if was_any_fair and rulings.all(ruling => ruling.outcome is :differs) { break }
+    if was_any_fair and rulings.all(ruling => ruling.verdict is :differs) { break }
     walk = walk.lengthened()
   }
 
@@ -119,19 +119,19 @@ fn Ruling.revise(edit self, walk: Walk, extent: Extent) {
       }
     }
 
-    if @outcome is :differs { return }
+    if @verdict is :differs { return }
     if not was_fair(tried) { continue }
 
-    outcome = try_habit(walk.origin, tried, @habit.keys, extent)
-    if outcome.severity > @outcome.severity {
-      @outcome = outcome
+    verdict = try_habit(walk.origin, tried, @habit.keys, extent)
+    if verdict.severity > @verdict.severity {
+      @verdict = verdict
       @lead_up = tried.keys
     }
   }
 }
 
-fn try_habit(origin: Snapshot, tried: Trial, keys: [Keystroke], extent: Extent) -> Outcome {
-  // The outcome is what the cores showed once the lead-up and the whole habit had been pressed.
+fn try_habit(origin: Snapshot, tried: Trial, keys: [Keystroke], extent: Extent) -> Verdict {
+  // The verdict is what the cores showed once the lead-up and the whole habit had been pressed.
   claim before Snapshot.preview(_, pressed, size) {
     pressed == tried.keys + keys and size == extent
   }

@@ -6,9 +6,9 @@ fn habits_of(words: Str) -> List<Habit> {
   words.words().map(word => Habit { name: word, keys: keyboard.parse(word) })
 }
 
-fn ruled(start: Str, keys: Str, depth: Size, letters: Str) -> (Outcome, Text) {
+fn ruled(start: Str, keys: Str, depth: Size, letters: Str) -> (Verdict, Text) {
   ruling = judge(search_of(start, keys, depth), habits_of(letters))[0]
-  (ruling.outcome, keyboard.spell(ruling.lead_up))
+  (ruling.verdict, keyboard.spell(ruling.lead_up))
 }
 
 test "a longer lead-up that differs outranks a shorter one that parts unseen" {
@@ -62,13 +62,13 @@ fn expect_as_brute_force(search: Search, habits: [Habit]) {
 fn by_brute_force(search: Search, fair: [List<Keystroke>], habit: Habit) -> Ruling {
   for lead_up in fair {
     if looks_different(search.start + lead_up + habit.keys, search.extent) {
-      return Ruling { habit, outcome: :differs, lead_up }
+      return Ruling { habit, verdict: :differs, lead_up }
     }
   }
 
   lead_up = fair.first_where(keys => not has_one_tree(search.start + keys + habit.keys))
     else return Ruling { habit }
-  Ruling { habit, outcome: :parts_unseen, lead_up }
+  Ruling { habit, verdict: :parts_unseen, lead_up }
 }
 
 test "habits get the verdicts that trying every lead-up gives" {

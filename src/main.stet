@@ -32,20 +32,20 @@ data Options {
 }
 
 type Command =
-  | find(Find)                    // find the shortest key sequences that end differently
-  | habits(file: cli.File, Find)  // say which of the habits in this file will break
-  | play(keys: Keys)              // draw the screen after each of these keys
+  | find(SearchOptions)                    // find the shortest key sequences that end differently
+  | habits(file: cli.File, SearchOptions)  // say which of the habits in this file will break
+  | play(keys: Keys)                       // draw the screen after each of these keys
 
-data Find {
+data SearchOptions {
   depth: Size = 8,  // try sequences of up to N keys
   keys: Keys?,      // try only these keys
   after: Keys?,     // press these keys first
   show: Size = 3,   // draw up to N of the differences
 }
 
-Find is cli.Cli { keys as "--keys KEYS", after as "--after KEYS" }
+SearchOptions is cli.Cli { keys as "--keys KEYS", after as "--after KEYS" }
 
-fn Find.search(self, extent: Extent) -> Search {
+fn SearchOptions.search(self, extent: Extent) -> Search {
   Search {
     start: @after?.list else [],
     keys: @keys?.list else Keystroke.all,
@@ -122,18 +122,18 @@ fn main() -> u8 {
 
 fn run(command: Command, extent: Extent, style: Style) -> Bool {
   match command {
-    :find(find) => {
-      wanted = find.search(extent)
+    :find(options) => {
+      wanted = options.search(extent)
       found = wanted.run()
-      report.findings(wanted, found, find.show, style)
+      report.findings(wanted, found, options.show, style)
       not found.shortest.is_empty()
     }
-    :habits(file, find) => {
+    :habits(file, options) => {
       habits = habit.parse_file(io.read_text(file.path()))
-      wanted = find.search(extent)
+      wanted = options.search(extent)
       rulings = audit.judge(wanted, habits)
-      report.habits(wanted, rulings, find.show, style)
-      rulings.any(ruling => ruling.outcome is :differs)
+      report.habits(wanted, rulings, options.show, style)
+      rulings.any(ruling => ruling.verdict is :differs)
     }
     :play(keys) => report.play(keys.list, extent, style)
   }

@@ -44,10 +44,10 @@ pub fn findings(search: Search, found: Findings, to_draw: Size, style: Style) {
 // Prints each habit's verdict, and draws the first few that differ.
 pub fn habits(search: Search, rulings: [Ruling], to_draw: Size, style: Style) {
   for ruling in rulings {
-    Console.print("{ruling.habit.name}: {verdict(search, ruling)}")
+    Console.print("{ruling.habit.name}: {describe_ruling(search, ruling)}")
   }
 
-  differing = rulings.filter(ruling => ruling.outcome is :differs)
+  differing = rulings.filter(ruling => ruling.verdict is :differs)
   for ruling in differing.first_items(to_draw) {
     keys = copy search.start + ruling.lead_up + ruling.habit.keys
     Console.print("")
@@ -56,9 +56,9 @@ pub fn habits(search: Search, rulings: [Ruling], to_draw: Size, style: Style) {
   }
 }
 
-fn verdict(search: Search, ruling: Ruling) -> Text {
-  words = ruling.outcome.words
-  if ruling.outcome is :same {
+fn describe_ruling(search: Search, ruling: Ruling) -> Text {
+  words = ruling.verdict.words
+  if ruling.verdict is :same {
     return "{words} within {keys_after(search.depth, search.start)}"
   }
 

@@ -2,15 +2,15 @@
 part of audit
 
 // Nothing is proved about C, so the claims are about any two cores whose state decides each habit's
-// outcome. A Machine gives the rest, and here the states that differ are the unfair ones.
-pub spec data Effects { outcomes: SpecMap<(Text, [Keystroke]), Outcome> }
+// verdict. A Machine gives the rest, and here the states that differ are the unfair ones.
+pub spec data Effects { verdicts: SpecMap<(Text, [Keystroke]), Verdict> }
 
-spec fn Effects.of(self, state: Text, keys: [Keystroke]) -> Outcome {
-  @outcomes.get((state, keys)) else :same
+spec fn Effects.of(self, state: Text, keys: [Keystroke]) -> Verdict {
+  @verdicts.get((state, keys)) else :same
 }
 
 spec fn explains_habits(effects: Effects) -> Bool {
-  every try_habit(_, tried, keys) returned outcome { outcome == effects.of(tried.state, keys) }
+  every try_habit(_, tried, keys) returned verdict { verdict == effects.of(tried.state, keys) }
 }
 
 spec fn is_fair(search: Search, cores: Machine, keys: [Keystroke]) -> Bool {
@@ -20,17 +20,17 @@ spec fn is_fair(search: Search, cores: Machine, keys: [Keystroke]) -> Bool {
 // The lead-ups' walk compares outlines, so this is the sign of a fair one among those it tried.
 spec fn had_equal_outlines(tried: Trial) -> Bool { tried.comparison is :equal }
 
-// The lead-up that's named is fair and has this outcome. No fair one has a worse outcome, and no
+// The lead-up that's named is fair and has this verdict. No fair one has a worse verdict, and no
 // shorter one has the same.
 spec fn Ruling.is_true(self, search: Search, cores: Machine, effects: Effects) -> Bool {
   is_real =
-    is_fair(search, cores, @lead_up) and effects.of(cores.after(@lead_up), @habit.keys) == @outcome
-  (@outcome is :same or is_real) and every keys: List<Keystroke> {
+    is_fair(search, cores, @lead_up) and effects.of(cores.after(@lead_up), @habit.keys) == @verdict
+  (@verdict is :same or is_real) and every keys: List<Keystroke> {
     if is_fair(search, cores, keys) {
       match effects.of(cores.after(keys), @habit.keys) {
-        :differs => @outcome is :differs and @lead_up.size <= keys.size
+        :differs => @verdict is :differs and @lead_up.size <= keys.size
         :parts_unseen =>
-          @outcome is :differs or (@outcome is :parts_unseen and @lead_up.size <= keys.size)
+          @verdict is :differs or (@verdict is :parts_unseen and @lead_up.size <= keys.size)
         :same => true
       }
     }
@@ -42,18 +42,18 @@ spec fn Ruling.sums_up(self, log: [Trial], length: Int, effects: Effects) -> Boo
   is_real = any tried in log {
     had_equal_outlines(tried)
       and tried.keys == @lead_up
-      and effects.of(tried.state, @habit.keys) == @outcome
+      and effects.of(tried.state, @habit.keys) == @verdict
   }
 
-  (if @outcome is :same { @lead_up.is_empty() } else { is_real })
+  (if @verdict is :same { @lead_up.is_empty() } else { is_real })
     and every tried in log { tried.keys.size > length or @outranks(tried, effects) }
 }
 
 spec fn Ruling.outranks(self, tried: Trial, effects: Effects) -> Bool {
   other = effects.of(tried.state, @habit.keys)
   not had_equal_outlines(tried)
-    or other.severity < @outcome.severity
-    or (other == @outcome and @lead_up.size <= tried.keys.size)
+    or other.severity < @verdict.severity
+    or (other == @verdict and @lead_up.size <= tried.keys.size)
 }
 
 // If `earlier` summed up the shorter lead-ups, this sums up the walk's latest too.
@@ -91,7 +91,7 @@ proof fn trials_are_enough(
 ) {
   require walk.alphabet == search.keys, every tried in walk.log { cores.explains(tried) }
   require walk.length <= search.depth, ruling.sums_up(walk.log, walk.length, effects)
-  require walk.length == search.depth or walk.latest.is_empty() or ruling.outcome is :differs
+  require walk.length == search.depth or walk.latest.is_empty() or ruling.verdict is :differs
   claim ruling.is_true(search, cores, effects)
 
   fair_ones_are_tried(walk, search, cores)
