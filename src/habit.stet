@@ -8,7 +8,7 @@ pub table Mistake | message: LogLine {
   no_colon        | "expected a name, a colon and some keys"
   no_name         | "there's no name before the colon"
   no_keys         | "there are no keys after the colon"
-  unknown_key     | "keys must be letters from osvthjklHJKLx"
+  unknown_key     | "keys must be letters from {keyboard.all_letters}"
   repeated_name   | "an earlier habit has the same name"
 }
 

@@ -16,6 +16,9 @@ pub table Keystroke | letter: Char | meaning: Str {
   close             | 'x'          | "close the window"
 }
 
+// For the messages that list every key.
+pub const all_letters: Text = Keystroke.all.map(key => "{key.letter}").join("")
+
 // How many windows these keys leave open, starting from an empty screen.
 pub spec fn windows_after(keys: [Keystroke]) -> Int {
   claim result >= 0

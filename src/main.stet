@@ -63,7 +63,7 @@ Keys is Shown {
 }
 
 Keys is FromText {
-  misfit = "must be letters from osvthjklHJKLx"
+  misfit = "must be letters from {keyboard.all_letters}"
   fn read(text: Str) -> Keys? {
     Keys { list: keyboard.parse(text) catch _ { return none } }
   }
