@@ -72,7 +72,7 @@ Keys is FromText {
 Options is cli.Cli { command as "COMMAND" }
 
 fn main() -> u8 {
-  // Exit codes 0 and 1 are the comparison's verdict, and mean that all of its report was written.
+  // Exit codes 0 and 1 say whether the cores differed, and mean that the whole report was written.
   claim every run returned differed { result > 1 or (result == 1) == differed }
   claim result > 1
     or run never called

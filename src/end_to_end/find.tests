@@ -37,7 +37,7 @@ test "find draws the earliest layouts that differ" with scenarios {
 }
 
 test "find says how far it looked" with scenarios {
-  (arguments, exit_code, verdict) = each(
+  (arguments, exit_code, summary) = each(
     ("--depth 5", 0, "Nothing differs within 5 keys."),
     ("--depth 0", 0, "Nothing differs within 0 keys."),
     ("--keys ovhl", 0, "Nothing differs within 8 keys."),
@@ -48,7 +48,7 @@ test "find says how far it looked" with scenarios {
   )
   with_tool(() => {
     searched = run_command("find {arguments}")
-    expect searched.exit_code == exit_code and searched.stdout.lines()[0].ends_with(verdict)
+    expect searched.exit_code == exit_code and searched.stdout.lines()[0].ends_with(summary)
   })
 }
 
@@ -243,7 +243,7 @@ test "find refuses a search that could never have a window" with scenarios {
 }
 
 test "find runs if a window is open at the start, or a key could open one" with scenarios {
-  (arguments, exit_code, verdict) = each(
+  (arguments, exit_code, summary) = each(
     ("--keys '' --after oox", 0, "1 state. Nothing differs within 8 keys after o o x."),
     ("--keys x --after xxo", 0, "2 states. Nothing differs within 8 keys after x x o."),
     ("--keys ho --depth 0", 0, "1 state. Nothing differs within 0 keys."),
@@ -256,6 +256,6 @@ test "find runs if a window is open at the start, or a key could open one" with 
   )
   with_tool(() => {
     expect run_command("find {arguments}")
-      == CommandResult { exit_code, stdout: "Compared {verdict}\n" }
+      == CommandResult { exit_code, stdout: "Compared {summary}\n" }
   })
 }
