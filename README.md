@@ -165,6 +165,8 @@ The old core (legacy/) keeps a hidden list of recent members in each group. It h
 - If any are open, the visible ones cover the screen exactly, with no gaps or overlaps.
 - If any are open, exactly one has focus. That one isn't behind a tab, though a crowded screen can leave it no cells.
 
+Whatever C answers, a screen of the new core that passes has that core's own windows and focus (`Desktop.screen`).
+
 ## What's only tested
 
 Nothing is proved about the C code, and the proofs of the new core's keys stop at its tree and its history. Tests cover the following.
@@ -178,6 +180,7 @@ Nothing is proved about the C code, and the proofs of the new core's keys stop a
 **The searches:**
 - The assumption that their proofs rest on is true of these cores.
 - The cores are copied, their keys pressed and their screens fetched faithfully (src/pair.stet).
+- A search is refused for having no window just when the old core would have none either.
 - `find` lists all the shortest differences, in order. It's compared with trying every sequence from an empty screen, and judging each by those plain versions.
 - Of equally short lead-ups, a habit names the first in the order of `--keys`, whatever the other habits are. The verdicts are compared with pressing each habit alone after every lead-up.
 
